@@ -13,6 +13,12 @@ pub type Mark =
 // How many messages a solver had sent to each of the others, and received from each.
 pub data Point { mark: Mark, sent: List<Size>, received: List<Size> }
 
+// How many message files the solver had sent to a peer. Its end is counted as sent, but has no
+// file.
+pub fn Point.messages_to(self, peer: Size) -> Int {
+  if @mark is :end { @sent[peer] - 1 } else { @sent[peer] }
+}
+
 pub type Timeline = List<Point>
 pub type Line = List<Size>
 

@@ -1,0 +1,205 @@
+// Everything that a group knows: who its solvers are, where each could carry on from, and how many
+// messages it had sent and received there. A file counts only if the ledger names it.
+import json { Json }
+import ./line { Point, Timeline }
+
+// Two names and two numbers have to fit in one file's name, with dots between them.
+pub type Name = Text where is_name(it), "has to be 1 to 100 letters, digits, - or _"
+
+fn is_name(text: Str) -> Bool {
+  1 <= text.size <= 100 and text.bytes.all(c => c.is_letter() or c.is_digit() or c is '-' | '_')
+}
+
+pub data Solver {
+  name: Name,
+  checkpoints_saved: Size,
+  // For each attempt, how many messages the solver had sent to each peer when it began.
+  attempts: List<List<Size>>,
+}
+
+// One run of a solver's program, from its start until it finishes, crashes or is rolled back.
+// A solver's attempts are numbered from 1.
+pub data Attempt { solver: Size, number: Size }
+
+// Messages are numbered from 1 for each sender and receiver. A number is used again after a
+// rollback, so it's the sender's attempt that tells the new message from the abandoned one.
+pub data Message { sender: Size, receiver: Size, number: Size, attempt: Size }
+
+pub type Delivery = message(Message) | end_of_messages
+
+// The attempt has finished, crashed or been rolled back, so nothing that it does counts any more.
+pub data AttemptIsOver {}
+
+pub type Ledger { pub readonly solvers: List<Solver>, pub readonly timelines: List<Timeline> }
+  // allow(slow-guard): the rule is about each pair of solvers, and so is the saved data.
+  claim @solvers.size == @timelines.size and line.oldest_fit(@timelines)
+  // allow(slow-guard): as above.
+  claim latest_fit(@timelines)
+  claim every solver in 0..@timelines.size { has_marks_in_order(@timelines[solver]) }
+  claim every solver in @solvers {
+    every sent in solver.attempts { sent.size == @solvers.size }
+  }
+
+pub Ledger is Json { is_saved = true }
+
+// No solver remembers receiving a message that its sender hasn't sent.
+spec fn latest_fit(timelines: [Timeline]) -> Bool {
+  line.is_well_formed(timelines) and every receiver in 0..timelines.size {
+    every sender in 0..timelines.size {
+      timelines[receiver][timelines[receiver].size - 1].received[sender]
+        <= timelines[sender][timelines[sender].size - 1].sent[receiver]
+    }
+  }
+}
+
+// A running solver always has a saved point to go back to, and nothing comes after its end.
+spec fn has_marks_in_order(timeline: [Point]) -> Bool {
+  timeline.size > 0
+    and timeline[0].mark is not :unsaved
+    and every at in 0..timeline.size - 1 { timeline[at].mark is :beginning | :checkpoint(_) }
+}
+
+pub fn Ledger.new(names: [Name]) -> Ledger {
+  nothing = List.filled(names.size, Size(0))
+  timeline: Timeline = [Point { mark: :beginning, sent: nothing, received: nothing }]
+  Ledger {
+    solvers: names.map(name => Solver { name, checkpoints_saved: 0, attempts: [] }),
+    timelines: List.filled(names.size, timeline),
+  }
+}
+
+pub fn Ledger.find(self, name: Str) -> Size? { @solvers.find_where(solver => solver.name == name) }
+pub fn Ledger.name(self, solver: Size) -> Str { @solvers[solver].name }
+
+// Where the solver is now.
+pub fn Ledger.position(self, solver: Size) -> read Point {
+  @timelines[solver][@timelines[solver].size - 1]
+}
+
+pub fn Ledger.is_running(self, solver: Size) -> Bool { @position(solver).mark is :unsaved }
+pub fn Ledger.has_finished(self, solver: Size) -> Bool { @position(solver).mark is :end }
+
+pub fn Ledger.is_current(self, attempt: Attempt) -> Bool {
+  @is_running(attempt.solver) and attempt.number == @solvers[attempt.solver].attempts.size
+}
+
+// Begins a new attempt from the point where the solver is waiting.
+pub fn Ledger.start(edit self, solver: Size) -> Attempt {
+  require solver < @solvers.size, not @is_running(solver), not @has_finished(solver)
+  claim result.solver == solver and @is_current(result)
+  claim @solvers[solver].attempts == (old self).solvers[solver].attempts + [@position(solver).sent]
+  claim @position(solver) == Point { ..(old self).position(solver), mark: :unsaved }
+
+  point = Point { ..@position(solver), mark: :unsaved }
+  @solvers[solver].attempts.push(point.sent)
+  @timelines[solver].push(point)
+  Attempt { solver, number: @solvers[solver].attempts.size }
+}
+
+pub fn Ledger.send(edit self, attempt: Attempt, receiver: Size) -> Message {
+  require attempt.solver < @solvers.size, receiver < @solvers.size
+  claim succeeds == (old self).is_current(attempt)
+  claim if fails { identical(self, old self) }
+  claim if succeeds {
+    result.sender == attempt.solver
+      and result.receiver == receiver
+      and result.attempt == attempt.number
+      and result.number == (old self).position(attempt.solver).sent[receiver] + 1
+      and result.number == @position(attempt.solver).sent[receiver]
+  }
+
+  if not @is_current(attempt) { fail AttemptIsOver {} }
+  sender = attempt.solver
+  number = @position(sender).sent[receiver] + 1
+  now = @timelines[sender].size - 1
+  @timelines[sender][now].sent[receiver] = number
+  Message { sender, receiver, number, attempt: attempt.number }
+}
+
+// Returns the message of this number that still stands. Each attempt replaces whatever the earlier
+// ones sent after the point where it began.
+fn Ledger.message(self, sender: Size, receiver: Size, number: Size) -> Message {
+  attempts = @solvers[sender].attempts
+  index = attempts.find_last_where(sent => sent[receiver] < number)
+    else panic("a solver's first attempt begins with nothing sent")
+  Message { sender, receiver, number, attempt: index + 1 }
+}
+
+// Whether the sender has gone back, now or at any time since, to before it sent this message.
+spec fn Ledger.is_abandoned(self, message: Message) -> Bool {
+  attempts = @solvers[message.sender].attempts
+  @position(message.sender).sent[message.receiver] < message.number
+    or any later in message.attempt..attempts.size {
+      attempts[later][message.receiver] < message.number
+    }
+}
+
+// What the receiver would get if it asked now, or none if it would have to wait.
+pub fn Ledger.next_delivery(self, sender: Size, receiver: Size) -> Delivery? {
+  number = @position(receiver).received[sender] + 1
+  if number <= @position(sender).messages_to(receiver) {
+    :message(@message(sender, receiver, number))
+  } else if @has_finished(sender) {
+    :end_of_messages
+  } else {
+    none
+  }
+}
+
+pub fn Ledger.receive(edit self, attempt: Attempt, sender: Size) -> Delivery? {
+  require attempt.solver < @solvers.size, sender < @solvers.size
+  spec had = (old self).position(attempt.solver).received[sender]
+  spec is_owed = had < (old self).position(sender).messages_to(attempt.solver)
+  claim succeeds == (old self).is_current(attempt)
+  claim if fails or result is none { identical(self, old self) }
+  claim if succeeds { (result is some(:message(_))) == is_owed }
+  claim if succeeds and result is some(:message(message)) {
+    message.sender == sender
+      and message.receiver == attempt.solver
+      and message.number == had + 1
+      and message.number == @position(attempt.solver).received[sender]
+      and not (old self).is_abandoned(message)
+  }
+
+  if not @is_current(attempt) { fail AttemptIsOver {} }
+  receiver = attempt.solver
+  delivery = try @next_delivery(sender, receiver)
+  received = match delivery {
+    :message(message) => message.number
+    :end_of_messages => @position(sender).sent[receiver]
+  }
+
+  now = @timelines[receiver].size - 1
+  @timelines[receiver][now].received[sender] = received
+  delivery
+}
+
+// Records a checkpoint where the solver is now, and returns its number, which is never used again.
+pub fn Ledger.save(edit self, attempt: Attempt) -> Size {
+  require attempt.solver < @solvers.size
+  claim succeeds == (old self).is_current(attempt)
+  claim if fails { identical(self, old self) }
+
+  if not @is_current(attempt) { fail AttemptIsOver {} }
+  solver = attempt.solver
+  number = @solvers[solver].checkpoints_saved + 1
+  checkpoint = Point { ..@position(solver), mark: :checkpoint(number) }
+  now = @timelines[solver].size - 1
+  @timelines[solver].insert(now, checkpoint)
+  @solvers[solver].checkpoints_saved = number
+  number
+}
+
+// A solver that has finished may still be rolled back, and then send more. So its end counts as
+// one last message to each peer, and a peer that has seen the end goes back with it.
+pub fn Ledger.finish(edit self, attempt: Attempt) {
+  require attempt.solver < @solvers.size
+  claim succeeds == (old self).is_current(attempt)
+  claim if succeeds { @has_finished(attempt.solver) } else { identical(self, old self) }
+
+  if not @is_current(attempt) { fail AttemptIsOver {} }
+  position = @position(attempt.solver)
+  end = Point { ..position, mark: :end, sent: position.sent.map(count => Size(count + 1)) }
+  now = @timelines[attempt.solver].size - 1
+  @timelines[attempt.solver][now] = end
+}
