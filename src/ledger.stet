@@ -1,7 +1,9 @@
 // Everything that a group knows: who its solvers are, where each could carry on from, and how many
 // messages it had sent and received there. A file counts only if the ledger names it.
 import json { Json }
-import ./line { Point, Timeline }
+import ./line { Line, Mark, Point, Timeline }
+
+part recovery
 
 // Two names and two numbers have to fit in one file's name, with dots between them.
 pub type Name = Text where is_name(it), "has to be 1 to 100 letters, digits, - or _"

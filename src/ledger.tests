@@ -48,3 +48,54 @@ test "a name can't be confused with another part of a file's name" {
   expect is_name("wind-2_b") and is_name("a".repeat(100))
   expect not is_name(each("", "a.b", "a/b", "a b", "é")) and not is_name("a".repeat(101))
 }
+
+// Sends a message, which is received at once.
+fn Ledger.pass(edit self, sender: Size, receiver: Size) {
+  message = @send(first(sender), receiver)
+  expect @receive(first(receiver), sender) == :message(message)
+}
+
+test "a crash takes back only those who used what it forgot, and replays what they're owed" {
+  var ledger = bridge()
+  ledger.pass(deck, cable)
+  for solver in 0..3 { _ = ledger.save(first(solver)) }
+  ledger.pass(wind, cable)
+  ledger.pass(deck, cable)
+  _ = ledger.send(first(deck), wind)
+
+  expect ledger.plan([deck]) == Plan {
+    rollbacks: [
+      Rollback { solver: deck, to: :checkpoint(1), cause: :crashed },
+      Rollback { solver: cable, to: :checkpoint(1), cause: :used_message(deck, 2) },
+    ],
+    replays: [Span { sender: wind, receiver: cable, first: 1, last: 1 }],
+  }
+
+  ledger.recover([deck])
+  expect ledger.receive(first(wind), deck) is none
+  expect ledger.owed() == [Span { sender: wind, receiver: cable, first: 1, last: 1 }]
+}
+
+test "an abandoned attempt can do nothing, even once the next has begun" {
+  var ledger = bridge()
+  abandoned = ledger.send(first(deck), cable)
+  ledger.recover([deck])
+  second = ledger.start(deck)
+  expect ledger.send(first(deck), cable) fails AttemptIsOver {}
+  expect ledger.receive(first(deck), cable) fails AttemptIsOver {}
+  expect ledger.save(first(deck)) fails AttemptIsOver {}
+  expect ledger.finish(first(deck)) fails AttemptIsOver {}
+
+  _ = ledger.send(second, cable)
+  expect ledger.receive(first(cable), deck) == :message(Message { ..abandoned, attempt: 2 })
+}
+
+test "a finished solver goes back if it must, and so does one that saw it finish" {
+  var ledger = bridge()
+  ledger.pass(deck, cable)
+  ledger.finish(first(cable))
+  expect ledger.receive(first(wind), cable) == :end_of_messages
+  expect ledger.plan([cable]) == Plan {}
+  expect ledger.plan([deck]).rollbacks.map(rollback => rollback.cause)
+    == [:crashed, :used_message(deck, 1), :saw_end(cable)]
+}

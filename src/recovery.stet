@@ -1,0 +1,111 @@
+// Where each solver goes back to after a crash, and why.
+part of ledger
+
+pub type Cause =
+  | crashed
+  | used_message(sender: Size, number: Size)  // Its sender no longer remembers sending it.
+  | saw_end(sender: Size)                     // That solver is no longer finished.
+
+pub data Rollback { solver: Size, to: Mark, cause: Cause }
+
+// The messages from `first` to `last`, inclusive.
+pub data Span { sender: Size, receiver: Size, first: Size, last: Size }
+
+// `replays` are the messages that were received once already, and will be received again.
+pub data Plan { rollbacks: List<Rollback> = [], replays: List<Span> = [] }
+
+// The line needs nothing that a crashed solver had only in its memory.
+spec fn survives(timelines: [Timeline], points: [Size], crashed: [Size]) -> Bool {
+  line.is_line(timelines, points) and every solver in 0..points.size {
+    if crashed.has(solver) { timelines[solver][points[solver]].mark is not :unsaved }
+  }
+}
+
+spec fn is_restart_line(timelines: [Timeline], points: [Size], crashed: [Size]) -> Bool {
+  line.fits(timelines, points) and survives(timelines, points, crashed) and every other: Line {
+    if line.fits(timelines, other) and survives(timelines, other, crashed) {
+      line.is_within(other, points)
+    }
+  }
+}
+
+fn Ledger.restart_line(self, crashed: [Size]) -> Line {
+  claim is_restart_line(@timelines, result, crashed)
+
+  limit = List.filled_by(@timelines.size, solver => {
+    is_lost = crashed.has(solver) and @is_running(solver)
+    Size(@timelines[solver].size - if is_lost { 2 } else { 1 })
+  })
+
+  line.latest_fitting(@timelines, limit)
+}
+
+// Rolls back the solvers that crashed, and those that then no longer fit. That ends their attempts,
+// and leaves each waiting at a saved point. What they received after it is owed again.
+pub fn Ledger.recover(edit self, crashed: [Size]) {
+  spec before = (old self).timelines
+  claim identical(@solvers, old @solvers)
+  claim every solver in 0..before.size {
+    @timelines[solver] == before[solver].first_items(@timelines[solver].size)
+      and if crashed.has(solver) { not @is_running(solver) }
+  }
+
+  // Nobody rolls back further than consistency requires.
+  claim every other: Line {
+    if line.fits(before, other) and survives(before, other, crashed) {
+      every solver in 0..before.size { other[solver] < @timelines[solver].size }
+    }
+  }
+
+  restart = @restart_line(crashed)
+  @timelines =
+    List.filled_by(restart.size, solver => copy @timelines[solver][..restart[solver] + 1])
+}
+
+// Describes what `recover` would do.
+pub fn Ledger.plan(self, crashed: [Size]) -> Plan {
+  restart = @restart_line(crashed)
+  var plan = Plan {}
+  for solver, timeline in @timelines {
+    if restart[solver] == timeline.size - 1 { continue }
+    cause = @obstacle(restart, solver) else :crashed
+    plan.rollbacks.push(Rollback { solver, to: timeline[restart[solver]].mark, cause })
+  }
+
+  for span in @owed_on(restart) {
+    last = min(span.last, @position(span.receiver).received[span.sender])
+    if span.first <= last { plan.replays.push(Span { ..span, last }) }
+  }
+
+  plan
+}
+
+// Why a solver can't use the point after its own on the line, if a message is the reason.
+fn Ledger.obstacle(self, points: [Size], solver: Size) -> Cause? {
+  next = @timelines[solver][points[solver] + 1]
+  for sender, timeline in @timelines {
+    number = timeline[points[sender]].sent[solver] + 1
+    if next.received[sender] < number { continue }
+    is_end = number > @position(sender).messages_to(solver)
+    return if is_end { :saw_end(sender) } else { :used_message(sender, number) }
+  }
+
+  none
+}
+
+// The messages that have been sent and not received, at these points.
+fn Ledger.owed_on(self, points: [Size]) -> List<Span> {
+  var spans = List<Span>()
+  for sender in 0..points.size {
+    for receiver in 0..points.size {
+      first = @timelines[receiver][points[receiver]].received[sender] + 1
+      last = @timelines[sender][points[sender]].messages_to(receiver)
+      if first <= last { spans.push(Span { sender, receiver, first, last }) }
+    }
+  }
+
+  spans
+}
+
+// The messages that are waiting to be received now.
+pub fn Ledger.owed(self) -> List<Span> { @owed_on(@restart_line([])) }
