@@ -1,0 +1,157 @@
+// Compares the ledger with a model that has no counts and no search. The model keeps a diary for
+// each solver, gives everything that's sent a stamp of its own, and tries every way to go back.
+import random
+import ./ledger { Attempt, AttemptIsOver, Ledger, Message }
+import ./line { Mark }
+
+type Entry =
+  | sent(peer: Size, stamp: Int)
+  | got(peer: Size, stamp: Int)
+  | saved(Size)
+  | ended(stamp: Int)
+  | saw_end(peer: Size, stamp: Int)
+
+type Model {
+  diaries: List<List<Entry>> = [[], [], []],
+  running: Map<Size, Attempt> = Map(),
+  past_attempts: List<Attempt> = [],
+  stamps: Int = 0,
+  message_files: Map<Message, Int> = Map(),  // Each holds a stamp.
+}
+
+// How much of its diary a solver could keep.
+fn Model.choices(self, solver: Size, crashed: [Size]) -> List<Size> {
+  var choices: List<Size> = [0]
+  for at, entry in @diaries[solver] {
+    if entry is :saved(_) | :ended(_) { choices.push(at + 1) }
+  }
+
+  if not crashed.has(solver) { choices.push(@diaries[solver].size) }
+  choices
+}
+
+fn Model.is_consistent(self, kept: [Size]) -> Bool {
+  [0, 1, 2].all(solver => @diaries[solver][..kept[solver]].all(entry => match entry {
+    :got(peer, stamp) => @diaries[peer][..kept[peer]].has(:sent(solver, stamp))
+    :saw_end(peer, stamp) => @diaries[peer][..kept[peer]].has(:ended(stamp))
+    else => true
+  }))
+}
+
+// The most that each solver keeps in any consistent choice.
+fn Model.most_kept(self, crashed: [Size]) -> [Size; 3] {
+  var most: [Size; 3] = [0, 0, 0]
+  for a in @choices(0, crashed) {
+    for b in @choices(1, crashed) {
+      for c in @choices(2, crashed) {
+        if @is_consistent([a, b, c]) { most = [max(most[0], a), max(most[1], b), max(most[2], c)] }
+      }
+    }
+  }
+
+  most
+}
+
+fn Model.stop(edit self, solver: Size) {
+  if @running.swap_remove(solver) is some(attempt) { @past_attempts.push(attempt) }
+}
+
+fn Model.crash(edit self, crashed: [Size]) {
+  kept = @most_kept(crashed)
+  expect @is_consistent(kept)
+  for solver in 0..3 {
+    if crashed.has(solver) or kept[solver] < @diaries[solver].size { @stop(solver) }
+    @diaries[solver].truncate(kept[solver])
+  }
+}
+
+fn Model.mark(self, solver: Size) -> Mark {
+  if @running.has(solver) { return :unsaved }
+  match @diaries[solver].last() else return :beginning {
+    :saved(number) => :checkpoint(number)
+    :ended(_) => :end
+    else => panic("a solver that isn't running is at a saved point")
+  }
+}
+
+// What a solver should write in its diary when it next asks a peer for a message.
+fn Model.next_news(self, solver: Size, peer: Size) -> Entry? {
+  for entry in @diaries[peer] {
+    if entry is :sent(to, stamp) and to == solver and not @diaries[solver].has(:got(peer, stamp)) {
+      return :got(peer, stamp)
+    }
+
+    if entry is :ended(stamp) { return :saw_end(peer, stamp) }
+  }
+
+  none
+}
+
+type Who = Size where it < 3
+type Action = send(Who) | receive(Who) | save | finish
+type Step = act(Who, Action) | crash(List<Who>)
+
+fn Model.act(edit self, edit real: Ledger, solver: Size, action: Action) {
+  if @mark(solver) is :end { return }
+  if not @running.has(solver) { @running[solver] = real.start(solver) }
+  attempt = @running[solver]
+  @stamps += 1
+  match action {
+    :send(peer) => {
+      message = real.send(attempt, peer)
+      expect not @message_files.has(message)
+      @message_files[message] = @stamps
+      @diaries[solver].push(:sent(peer, @stamps))
+    }
+    :receive(peer) => {
+      news = @next_news(solver, peer)
+      match real.receive(attempt, peer) {
+        some(:message(message)) => expect news == :got(peer, @message_files[message])
+        some(:end_of_messages) => expect news is some(:saw_end(_, _))
+        none => expect news is none
+      }
+
+      if news is some(entry) { @diaries[solver].push(entry) }
+    }
+    :save => @diaries[solver].push(:saved(real.save(attempt)))
+    :finish => {
+      real.finish(attempt)
+      @diaries[solver].push(:ended(@stamps))
+      @stop(solver)
+    }
+  }
+}
+
+fn compare(steps: [Step]) {
+  var model = Model {}, real = Ledger.new(["deck", "cable", "wind"])
+  for step in steps {
+    match step {
+      :act(solver, action) => model.act(edit real, solver, action)
+      :crash(solvers) => {
+        crashed = solvers.map(solver => Size(solver))
+        real.recover(crashed)
+        model.crash(crashed)
+      }
+    }
+
+    for solver in 0..3 { expect real.position(solver).mark == model.mark(solver) }
+    for attempt in model.past_attempts { expect real.save(attempt) fails AttemptIsOver {} }
+  }
+}
+
+test "the ledger agrees with the model" (steps: List<Step>) { compare(steps) }
+
+// Generated steps crash and finish too often for a rollback to spread far.
+test "the ledger agrees with the model in long runs with few crashes" (seed: u64) {
+  var rng = random.new(seed)
+  compare(List.filled_by(120, _ => {
+    (solver, peer) = (Who(rng.below(3)), Who(rng.below(3)))
+    match rng.below(100) {
+      0..=29 => Step.act(solver, :send(peer))
+      30..=79 => :act(solver, :receive(peer))
+      80..=94 => :act(solver, :save)
+      95 => :act(solver, :finish)
+      else => :crash([solver, peer])
+    }
+  }))
+}
