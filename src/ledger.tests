@@ -99,3 +99,34 @@ test "a finished solver goes back if it must, and so does one that saw it finish
   expect ledger.plan([deck]).rollbacks.map(rollback => rollback.cause)
     == [:crashed, :used_message(deck, 1), :saw_end(cable)]
 }
+
+fn Ledger.marks(self, solver: Size) -> List<Mark> { @timelines[solver].map(point => point.mark) }
+
+test "an old checkpoint is kept only until its peer saves" {
+  var ledger = bridge()
+  _ = ledger.save(first(cable))
+  ledger.pass(deck, cable)
+  for _ in 0..2 { _ = ledger.save(first(cable)) }
+  ledger.clear_unneeded()
+  expect ledger.marks(cable) == [:checkpoint(1), :checkpoint(3), :unsaved]
+  expect ledger.marks(deck) == [:beginning, :unsaved]
+
+  _ = ledger.save(first(deck))
+  ledger.clear_unneeded()
+  expect ledger.marks(cable) == [:checkpoint(3), :unsaved]
+  expect ledger.needed_messages().is_empty()
+}
+
+test "checkpoints don't pile up while a chain of rollbacks could reach the beginning" {
+  var ledger = bridge()
+  for _ in 0..50 {
+    for (sender, receiver) in [(deck, cable), (cable, deck)] {
+      ledger.pass(sender, receiver)
+      _ = ledger.save(first(receiver))
+      ledger.clear_unneeded()
+    }
+  }
+
+  expect ledger.marks(deck) == [:beginning, :checkpoint(50), :unsaved]
+  expect ledger.marks(cable) == [:beginning, :unsaved]
+}

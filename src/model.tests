@@ -17,6 +17,7 @@ type Model {
   past_attempts: List<Attempt> = [],
   stamps: Int = 0,
   message_files: Map<Message, Int> = Map(),  // Each holds a stamp.
+  cleared_files: Set<Message> = Set(),
 }
 
 // How much of its diary a solver could keep.
@@ -89,7 +90,7 @@ fn Model.next_news(self, solver: Size, peer: Size) -> Entry? {
 
 type Who = Size where it < 3
 type Action = send(Who) | receive(Who) | save | finish
-type Step = act(Who, Action) | crash(List<Who>)
+type Step = act(Who, Action) | crash(List<Who>) | clear
 
 fn Model.act(edit self, edit real: Ledger, solver: Size, action: Action) {
   if @mark(solver) is :end { return }
@@ -106,7 +107,10 @@ fn Model.act(edit self, edit real: Ledger, solver: Size, action: Action) {
     :receive(peer) => {
       news = @next_news(solver, peer)
       match real.receive(attempt, peer) {
-        some(:message(message)) => expect news == :got(peer, @message_files[message])
+        some(:message(message)) => {
+          expect news == :got(peer, @message_files[message])
+          expect not @cleared_files.has(message)
+        }
         some(:end_of_messages) => expect news is some(:saw_end(_, _))
         none => expect news is none
       }
@@ -122,11 +126,31 @@ fn Model.act(edit self, edit real: Ledger, solver: Size, action: Action) {
   }
 }
 
+// Clears the real ledger and the message files. The diaries forget nothing, so a later step finds
+// out if too much went.
+fn Model.clear(edit self, edit real: Ledger) {
+  real.clear_unneeded()
+  needed = real.needed_messages()
+  for message, _ in @message_files {
+    if not needed.has(message) { @cleared_files.add(message) }
+  }
+
+  outcomes = [@most_kept([0]), @most_kept([1]), @most_kept([2])]
+  for solver, timeline in real.timelines {
+    for point in timeline {
+      :checkpoint(number) = point.mark else continue
+      at = @diaries[solver].find(:saved(number)) else panic("an abandoned checkpoint was kept")
+      expect outcomes.any(kept => kept[solver] == at + 1)
+    }
+  }
+}
+
 fn compare(steps: [Step]) {
   var model = Model {}, real = Ledger.new(["deck", "cable", "wind"])
   for step in steps {
     match step {
       :act(solver, action) => model.act(edit real, solver, action)
+      :clear => model.clear(edit real)
       :crash(solvers) => {
         crashed = solvers.map(solver => Size(solver))
         real.recover(crashed)
@@ -148,7 +172,8 @@ test "the ledger agrees with the model in long runs with few crashes" (seed: u64
     (solver, peer) = (Who(rng.below(3)), Who(rng.below(3)))
     match rng.below(100) {
       0..=29 => Step.act(solver, :send(peer))
-      30..=79 => :act(solver, :receive(peer))
+      30..=71 => :act(solver, :receive(peer))
+      72..=79 => :clear
       80..=94 => :act(solver, :save)
       95 => :act(solver, :finish)
       else => :crash([solver, peer])
