@@ -78,6 +78,15 @@ pub fn Ledger.position(self, solver: Size) -> read Point {
   @timelines[solver][@timelines[solver].size - 1]
 }
 
+// The numbers of the checkpoints that a solver still has.
+pub fn Ledger.checkpoints(self, solver: Size) -> List<Size> {
+  @timelines[solver].filter_map(point => if point.mark is :checkpoint(number) {
+    number
+  } else {
+    none
+  })
+}
+
 pub fn Ledger.is_running(self, solver: Size) -> Bool { @position(solver).mark is :unsaved }
 pub fn Ledger.has_finished(self, solver: Size) -> Bool { @position(solver).mark is :end }
 

@@ -1,0 +1,68 @@
+// The ledger and its plans, in words.
+import ./ledger { Cause, Ledger, Plan, Span }
+import ./line { Mark }
+
+pub fn place(mark: Mark) -> Text {
+  match mark {
+    :beginning => "the beginning"
+    :checkpoint(number) => "checkpoint {number}"
+    :unsaved => "its unsaved work"
+    :end => "its end"
+  }
+}
+
+fn reason(ledger: Ledger, cause: Cause) -> Text {
+  match cause {
+    :crashed => "it crashed"
+    :used_message(sender, number) => "it used {ledger.name(sender)}'s abandoned message {number}"
+    :saw_end(sender) => "it saw {ledger.name(sender)} finish"
+  }
+}
+
+fn messages(ledger: Ledger, span: Span) -> Text {
+  numbers = if span.first == span.last {
+    "message {span.first}"
+  } else {
+    "messages {span.first} to {span.last}"
+  }
+
+  "{ledger.name(span.sender)}'s {numbers}"
+}
+
+pub fn plan_lines(ledger: Ledger, plan: Plan) -> List<Text> {
+  rollbacks = plan.rollbacks.map(rollback => {
+    name = ledger.name(rollback.solver)
+    "{name} goes back to {place(rollback.to)}: {reason(ledger, rollback.cause)}"
+  })
+
+  replays =
+    plan.replays.map(span => "{ledger.name(span.receiver)} gets {messages(ledger, span)} again")
+  rollbacks + replays
+}
+
+fn solver_line(ledger: Ledger, solver: Size) -> Text {
+  state: Text = match ledger.position(solver).mark {
+    :unsaved => "in attempt {ledger.solvers[solver].attempts.size}"
+    :end => "finished"
+    :beginning | :checkpoint(_) => "waiting at {place(ledger.position(solver).mark)}"
+  }
+
+  numbers = ledger.checkpoints(solver).map(number => "{number}")
+  kept: Text = if numbers.is_empty() { "none" } else { numbers.join(", ") }
+  "{ledger.name(solver)}: {state}; checkpoints kept: {kept}"
+}
+
+pub fn status_lines(ledger: Ledger) -> List<Text> {
+  var lines = List.filled_by(ledger.solvers.size, solver => solver_line(ledger, solver))
+  for span in ledger.owed() {
+    lines.push("{ledger.name(span.receiver)} is owed {messages(ledger, span)}")
+  }
+
+  for solver in 0..ledger.solvers.size {
+    if not ledger.is_running(solver) { continue }
+    lines.push("if {ledger.name(solver)} crashes now:")
+    for text in plan_lines(ledger, ledger.plan([solver])) { lines.push("  {text}") }
+  }
+
+  lines
+}
