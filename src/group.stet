@@ -10,7 +10,10 @@ import error
 import file_changes
 import io
 import json
-import ./ledger { Ledger, Name }
+import system { unquoted_line }
+import ./ledger { Attempt, AttemptIsOver, Ledger, Name }
+import ./line { Mark }
+import ./report
 
 pub type Group { pub top: Path }
 
@@ -33,11 +36,13 @@ pub fn Group.create(self, names: [Name]) {
   @write(Ledger.new(names))
 }
 
+fn Group.missing(self) -> error.Error {
+  error.other("{@top.display()} has no group: make one with `together init`")
+}
+
 // The ledger is replaced in one step, so reading it takes no lock.
 pub fn Group.read(self) -> Ledger {
-  saved = io.read(@ledger_file()) catch io.Error { reason: :missing, .. } {
-    fail error.other("{@top.display()} has no group: make one with `together init`")
-  }
+  saved = io.read(@ledger_file()) catch io.Error { reason: :missing, .. } { fail @missing() }
 
   json.decode_saved<Ledger>(saved) catch e {
     fail error.other("{@ledger_file().display()} is damaged: {e}")
@@ -45,3 +50,90 @@ pub fn Group.read(self) -> Ledger {
 }
 
 fn Group.write(self, ledger: Ledger) { io.save(@ledger_file(), json.encode(ledger)) }
+
+pub fn Group.find(self, name: Str) -> Size {
+  @read().find(name) else fail error.other("the group has no solver named {unquoted_line(name)}")
+}
+
+// Shows that a solver is alive, until every copy of the lock is closed. The kernel does that
+// however their processes end, so there's no heartbeat to miss and no process id to be reused.
+pub fn Group.hold_alive_lock(self, name: Str) -> io.Lock {
+  // The wait outlasts a look by `find_crashed`, and the dying processes of an earlier run.
+  io.lock(@alive_lock(name), 2s) catch io.Error { reason: :busy, .. } {
+    fail error.other("{unquoted_line(name)} is already running")
+  }
+}
+
+fn Group.find_crashed(self, ledger: Ledger) -> List<Size> {
+  var crashed = List<Size>()
+  for solver in 0..ledger.solvers.size {
+    if not ledger.is_running(solver) { continue }
+    file = io.open(@alive_lock(ledger.name(solver)))
+    file.lock(0s, shared: true) catch io.Error { reason: :busy, .. } { continue }
+    crashed.push(solver)
+  }
+
+  crashed
+}
+
+// Returns the ledger and the solvers whose crashes it doesn't show yet, and changes nothing.
+pub fn Group.inspect(self) -> (Ledger, List<Size>) {
+  lock = io.open(@recovery_lock()) catch io.Error { reason: :missing, .. } { fail @missing() }
+  lock.lock(shared: true)
+  ledger = @read()
+  crashed = @find_crashed(ledger)
+  (ledger, crashed)
+}
+
+// Passes `work` the ledger, under the recovery lock. Whichever process takes that lock first
+// recovers from any crash that it finds, so nothing new is built on a dead attempt.
+fn Group.take_turn<T: Owned, E>(self, work: fn(edit Ledger) -> T fails E) -> T {
+  lock = io.open_to_write(@recovery_lock(), create: false) catch io.Error { reason: :missing, .. } {
+    fail @missing()
+  }
+
+  lock.lock()
+  var ledger = @read()
+  crashed = @find_crashed(ledger)
+  if not crashed.is_empty() { @roll_back(edit ledger, crashed) }
+  work(edit ledger)
+}
+
+// The whole recovery is this one write, so a crash can't leave half of it done.
+fn Group.roll_back(self, edit ledger: Ledger, crashed: [Size]) {
+  lines = report.plan_lines(ledger, ledger.plan(crashed))
+  ledger.recover(crashed)
+  @write(ledger)
+  for text in lines { Log.line("together: {unquoted_line(text)}") }
+}
+
+// Recovers from the crashes that can be seen, and from those of `crashed`.
+pub fn Group.recover(self, crashed: [Size]) {
+  @take_turn((edit ledger) => @roll_back(edit ledger, crashed))
+}
+
+// Fails with AttemptIsOver if the attempt had already been rolled back.
+pub fn Group.report_crash(self, attempt: Attempt) {
+  @take_turn((edit ledger) => {
+    if not ledger.is_current(attempt) { fail AttemptIsOver {} }
+    @roll_back(edit ledger, [attempt.solver])
+  })
+}
+
+pub data Launch { attempt: Attempt, from: Mark }
+
+pub fn Group.start(self, solver: Size) -> Launch {
+  @take_turn((edit ledger) => {
+    from = ledger.position(solver).mark
+    attempt = ledger.start(solver)
+    @write(ledger)
+    Launch { attempt, from }
+  })
+}
+
+pub fn Group.finish(self, attempt: Attempt) {
+  @take_turn((edit ledger) => {
+    ledger.finish(attempt)
+    @write(ledger)
+  })
+}

@@ -1,6 +1,8 @@
 // These tests run the real main on a simulated machine.
+import exec { Script }
 import server/scenarios {
-  CommandResult, check_all_or_nothing, check_concurrent, read_file, run_command, write_file,
+  CommandResult, HostProcess, becomes_true, check_all_or_nothing, check_concurrent, read_file,
+  run_command, start_command, write_file,
 }
 
 with scenarios
@@ -10,6 +12,9 @@ fn with_machine(scene: fn()) { scenarios.run(main, autostart: false, scene) }
 fn with_bridge(scene: fn()) {
   with_machine(() => {
     expect run_command("init bridge deck cable wind") == CommandResult {}
+    Exec.register("idle", Script { steps: [:sleep(24h)] })
+    Exec.register("brief", Script { steps: [:sleep(10s)] })
+    Exec.register("broken", Script { steps: [:sleep(10s)], code: 9 })
     scene()
   })
 }
@@ -49,4 +54,49 @@ test "of two groups made in one folder at once, one wins" {
   with_machine(() => check_concurrent("init bridge deck", "init bridge wind", reads: [
     "status bridge",
   ]))
+}
+
+// Starts a solver whose program only passes time. The test runs its commands for it.
+fn start_solver(name: Str, program: Str = "idle") -> HostProcess {
+  process = start_command("run bridge {name} -- {program}")
+  expect becomes_true(5s, () => process.stderr().contains("starts attempt"))
+  process
+}
+
+fn kill_solver(process: HostProcess) {
+  process.signal(:kill)
+  expect process.wait_for_exit(1s) is not none
+}
+
+test "a solver runs once at a time, and not again once it has finished" {
+  with_bridge(() => {
+    deck = start_solver("deck", "brief")
+    expect_refusal("run bridge deck -- brief", 1, "deck is already running")
+    expect_refusal("run bridge pier -- brief", 1, "no solver named pier")
+    expect deck.wait_for_exit(1m) == 0
+    expect run_command("run bridge deck -- brief").exit_code == 0
+    expect status().starts_with("deck: finished") and Exec.calls.size == 1
+  })
+}
+
+test "a solver that keeps crashing is given up on, and can be run again later" {
+  with_bridge(() => {
+    expect_refusal("run bridge deck --restarts 2 -- broken", 1, "deck has used up its restarts")
+    expect Exec.calls.size == 3 and status().starts_with("deck: waiting at the beginning")
+    expect run_command("run bridge deck -- brief").stderr.contains("deck starts attempt 4")
+  })
+}
+
+test "a solver that's stopped along with its supervisor is found by its lock" {
+  with_bridge(() => {
+    deck = start_solver("deck")
+    deck.signal(each(:kill, :term))
+    expect deck.wait_for_exit(1m) is not none
+    expect status().ends_with("a recovery is due:\n  deck goes back to the beginning: it crashed\n")
+
+    recovery = run_command("recover bridge")
+    expect recovery.stderr == "together: deck goes back to the beginning: it crashed\n"
+    expect recovery.stdout.starts_with("deck: waiting at the beginning")
+    expect run_command("recover bridge") == CommandResult { stdout: recovery.stdout }
+  })
 }

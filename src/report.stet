@@ -52,16 +52,25 @@ fn solver_line(ledger: Ledger, solver: Size) -> Text {
   "{ledger.name(solver)}: {state}; checkpoints kept: {kept}"
 }
 
-pub fn status_lines(ledger: Ledger) -> List<Text> {
+fn forecast(ledger: Ledger, heading: Str, crashed: [Size]) -> List<Text> {
+  var lines: List<Text> = [heading]
+  for text in plan_lines(ledger, ledger.plan(crashed)) { lines.push("  {text}") }
+  lines
+}
+
+pub fn status_lines(ledger: Ledger, crashed: [Size]) -> List<Text> {
   var lines = List.filled_by(ledger.solvers.size, solver => solver_line(ledger, solver))
   for span in ledger.owed() {
     lines.push("{ledger.name(span.receiver)} is owed {messages(ledger, span)}")
   }
 
+  if not crashed.is_empty() {
+    return lines + forecast(ledger, "a recovery is due:", crashed)
+  }
+
   for solver in 0..ledger.solvers.size {
     if not ledger.is_running(solver) { continue }
-    lines.push("if {ledger.name(solver)} crashes now:")
-    for text in plan_lines(ledger, ledger.plan([solver])) { lines.push("  {text}") }
+    lines += forecast(ledger, "if {ledger.name(solver)} crashes now:", [solver])
   }
 
   lines

@@ -6,7 +6,7 @@ test "the status says where everyone is, what's owed, and what each crash would 
   for sender in [deck, wind, wind] { _ = ledger.receive(cable, sender.solver) }
   ledger.finish(wind)
 
-  expect status_lines(ledger).join("\n") == """
+  expect status_lines(ledger, []).join("\n") == """
     deck: in attempt 1; checkpoints kept: none
     cable: in attempt 1; checkpoints kept: 1
     wind: finished; checkpoints kept: none
