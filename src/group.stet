@@ -6,14 +6,17 @@
 //     checkpoints/SOLVER.NUMBER
 //     messages/SENDER.RECEIVER.NUMBER.ATTEMPT
 //     attempts/SOLVER.ATTEMPT/                 files that matter only while that attempt runs
+import codec
 import error
 import file_changes
 import io
 import json
 import system { unquoted_line }
-import ./ledger { Attempt, AttemptIsOver, Ledger, Name }
+import ./ledger { Attempt, AttemptIsOver, Ledger, Message, Name }
 import ./line { Mark }
 import ./report
+
+part exchange
 
 pub type Group { pub top: Path }
 
@@ -117,17 +120,6 @@ pub fn Group.report_crash(self, attempt: Attempt) {
   @take_turn((edit ledger) => {
     if not ledger.is_current(attempt) { fail AttemptIsOver {} }
     @roll_back(edit ledger, [attempt.solver])
-  })
-}
-
-pub data Launch { attempt: Attempt, from: Mark }
-
-pub fn Group.start(self, solver: Size) -> Launch {
-  @take_turn((edit ledger) => {
-    from = ledger.position(solver).mark
-    attempt = ledger.start(solver)
-    @write(ledger)
-    Launch { attempt, from }
   })
 }
 

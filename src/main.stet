@@ -2,9 +2,11 @@
 import cli
 import exec
 import io
+import settings
 import sockets
+import ./environment
 import ./group { Group }
-import ./ledger { Name }
+import ./ledger { AttemptIsOver, Name }
 import ./report
 import ./supervisor
 
@@ -14,6 +16,9 @@ type Request =
   | run(Run)  // run a solver, and start it again whenever it has to go back
   | recover(group: cli.File)  // recover from any crash now, and show the status
   | status(group: cli.File)  // show where each solver is, and what a crash would cost
+  | send(receiver: Name, file: cli.File)  // in a solver: send a copy of the file
+  | receive(sender: Name)  // in a solver: print the sender's next message
+  | save(file: cli.File)  // in a solver: keep a copy of the file as a checkpoint
 
 Request is cli.Cli
 
@@ -30,6 +35,23 @@ Run is cli.Cli {
 }
 
 type Names = List<Name> where it.size > 0, Set.of(it).size == it.size, "has a name twice"
+
+// Exit codes that a solver can act on.
+const no_message: u8 = 3
+const sender_has_finished: u8 = 4
+const attempt_is_over: u8 = 5
+
+fn receive(sender: Name) -> u8 {
+  (group, attempt) = environment.caller()
+  match group.receive(attempt, group.find(sender)) {
+    :message(file) => {
+      file.read_with(piece => io.write_stdout(piece))
+      0
+    }
+    :end_of_messages => sender_has_finished
+    :nothing => no_message
+  }
+}
 
 fn print_status(group: Group) {
   (ledger, crashed) = group.inspect()
@@ -58,6 +80,15 @@ fn carry_out(request: Request) -> u8 {
       print_status(group)
     }
     :status(folder) => print_status(Group { top: folder.path() })
+    :send(receiver, file) => {
+      (group, attempt) = environment.caller()
+      group.send(attempt, group.find(receiver), file.path())
+    }
+    :receive(sender) => return receive(sender)
+    :save(file) => {
+      (group, attempt) = environment.caller()
+      group.save(attempt, file.path())
+    }
   }
 
   0
@@ -65,5 +96,11 @@ fn carry_out(request: Request) -> u8 {
 
 fn main() -> u8 {
   request = cli.read<Request>("together") catch e { return cli.report(e) }
-  carry_out(request) catch e { io.report(1, "together: {e}") }
+  carry_out(request) catch e {
+    match e {
+      AttemptIsOver(_) => io.report(attempt_is_over, "together: this attempt is over")
+      settings.Invalid(invalid) => io.report(2, "together: {invalid}")
+      else => io.report(1, "together: {e}")
+    }
+  }
 }

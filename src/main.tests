@@ -100,3 +100,72 @@ test "a solver that's stopped along with its supervisor is found by its lock" {
     expect run_command("recover bridge") == CommandResult { stdout: recovery.stdout }
   })
 }
+
+// A command line as one of the solver's attempts would run it.
+fn from(solver: Str, command: Str, attempt: Int = 1) -> Text {
+  "TOGETHER_GROUP=bridge TOGETHER_SOLVER={solver} TOGETHER_ATTEMPT={attempt} {command}"
+}
+
+fn send(sender: Str, receiver: Str, text: Str, attempt: Int = 1) {
+  write_file(text, text)
+  expect run_command(from(sender, "send {receiver} {text}", attempt)) == CommandResult {}
+}
+
+fn save(solver: Str, text: Str, attempt: Int = 1) {
+  write_file(text, text)
+  expect run_command(from(solver, "save {text}", attempt)) == CommandResult {}
+}
+
+// Returns the next message, or the exit code if there's none.
+fn next(receiver: Str, sender: Str, attempt: Int = 1) -> Text {
+  outcome = run_command(from(receiver, "receive {sender}", attempt))
+  if outcome.exit_code == 0 { outcome.stdout } else { "{outcome.stdout}exit {outcome.exit_code}" }
+}
+
+test "messages arrive in order, and then the sender's end" {
+  with_bridge(() => {
+    deck = start_solver("deck", "brief")
+    _ = start_solver("cable")
+    expect next("cable", "deck") == "exit 3"
+    for text in ["load", "sway"] { send("deck", "cable", text) }
+    expect deck.wait_for_exit(1m) == 0
+    for text in ["load", "sway", "exit 4"] { expect next("cable", "deck") == text }
+  })
+}
+
+test "a solver's command is refused if it can't count" {
+  with_bridge(() => {
+    _ = start_solver("deck")
+    write_file("state", "")
+    expect_refusal("save state", 2, "under `together run`")
+    expect_refusal(from("deck", "save state", 2), 5, "this attempt is over")
+    expect_refusal(from("deck", "save missing"), 1, "no such file")
+    expect_refusal(from("deck", "send pier state"), 1, "no solver named pier")
+  })
+}
+
+test "a solver starts again with a copy of its checkpoint" {
+  with_bridge(() => {
+    deck = start_solver("deck")
+    for text in ["early", "late"] { save("deck", text) }
+    kill_solver(deck)
+    expect start_solver("deck").stderr().ends_with("deck starts attempt 2 from checkpoint 2\n")
+    expect read_file("bridge/attempts/deck.2/checkpoint") == "late"
+  })
+}
+
+test "nothing from an abandoned attempt is accepted, even if its file comes back" {
+  with_bridge(() => {
+    deck = start_solver("deck")
+    _ = start_solver("cable")
+    for text in ["stale-1", "stale-2"] { send("deck", "cable", text) }
+    kill_solver(deck)
+    expect next("cable", "deck") == "exit 3"
+
+    _ = start_solver("deck")
+    expect_refusal(from("deck", "send cable stale-1"), 5, "this attempt is over")
+    send("deck", "cable", "fresh", attempt: 2)
+    for number in 1..=2 { write_file("bridge/messages/deck.cable.{number}.1", "stale") }
+    for text in ["fresh", "exit 3"] { expect next("cable", "deck") == text }
+  })
+}

@@ -4,6 +4,7 @@ import exec
 import io
 import system { unquoted_line }
 import tasks
+import ./environment
 import ./group { Group, Launch }
 import ./ledger { AttemptIsOver }
 import ./report
@@ -36,7 +37,7 @@ fn Supervisor.say(self, news: Str) { Log.line("together: {@name} {unquoted_line(
 
 fn Supervisor.run_attempt(self, launch: Launch) -> Outcome {
   attempt = launch.attempt
-  child = @start_program()
+  child = @group.unless_over(attempt, () => @start_program(launch))
   @say("starts attempt {attempt.number} from {report.place(launch.from)}")
 
   ending = exec.wait_for_end(child)
@@ -60,7 +61,7 @@ fn Supervisor.run_attempt(self, launch: Launch) -> Outcome {
   :crashed
 }
 
-fn Supervisor.start_program(self) -> exec.Child {
+fn Supervisor.start_program(self, launch: Launch) -> exec.Child {
   alive = match Exec.from_file(@alive.file, 0) {
     :ok(descriptor) => descriptor
     :failed(reason) => fail error.other("can't pass {unquoted_line(@name)} its lock: {reason}")
@@ -69,6 +70,7 @@ fn Supervisor.start_program(self) -> exec.Child {
   options = exec.Start {
     output: :inherit,
     error: :inherit,
+    env: environment.for_solver(@group, @name, launch),
     // Everything that the solver starts ends with it, even if this process is killed. The tree
     // holds the lock until then, so two attempts never share the solver's working files.
     group: :tree(0s),

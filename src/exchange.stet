@@ -1,0 +1,111 @@
+// What a running solver does with the folder: it sends, receives and saves.
+//
+// A file is put in its place before the ledger names it, and never changes afterward. The slow
+// copying is done outside the recovery lock, so that a large file holds nobody else up.
+part of group
+
+fn Group.message_file(self, ledger: Ledger, message: Message) -> Path {
+  "{@top}/messages/{message_name(ledger, message)}"
+}
+
+fn message_name(ledger: Ledger, message: Message) -> Text {
+  (sender, receiver) = (ledger.name(message.sender), ledger.name(message.receiver))
+  "{sender}.{receiver}.{message.number}.{message.attempt}"
+}
+
+fn Group.checkpoint_file(self, ledger: Ledger, solver: Size, number: Size) -> Path {
+  "{@top}/checkpoints/{numbered_name(ledger, solver, number)}"
+}
+
+fn Group.attempt_folder(self, ledger: Ledger, attempt: Attempt) -> Path {
+  "{@top}/attempts/{numbered_name(ledger, attempt.solver, attempt.number)}"
+}
+
+fn numbered_name(ledger: Ledger, solver: Size, number: Size) -> Text {
+  "{ledger.name(solver)}.{number}"
+}
+
+// Copies a solver's file into the group. `record` enters it in the ledger, and says where it goes.
+fn Group.add_file(
+  self,
+  attempt: Attempt,
+  source: Path,
+  record: fn(edit Ledger) -> Path fails AttemptIsOver,
+) {
+  draft: Path = "{@attempt_folder(@read(), attempt)}/draft.{codec.hex(Random.bytes(16))}"
+
+  // This refuses a pipe, which would look complete even if the solver died while filling it.
+  @unless_over(attempt, () => io.copy_file(source, draft))
+  @take_turn((edit ledger) => {
+    io.rename(draft, record(edit ledger))
+    @write(ledger)
+  })
+}
+
+// Does work in an attempt's folder, which a recovery may take away at any time. If that's why the
+// work fails, this fails with AttemptIsOver.
+pub fn Group.unless_over<T: Owned, E>(self, attempt: Attempt, work: fn() -> T fails E) -> T {
+  work() catch e {
+    if not @read().is_current(attempt) { fail AttemptIsOver {} }
+    fail e
+  }
+}
+
+pub fn Group.send(self, attempt: Attempt, receiver: Size, source: Path) {
+  @add_file(attempt, source, (edit ledger) => {
+    message = ledger.send(attempt, receiver)
+    @message_file(ledger, message)
+  })
+}
+
+pub fn Group.save(self, attempt: Attempt, source: Path) {
+  @add_file(attempt, source, (edit ledger) => {
+    number = ledger.save(attempt)
+    @checkpoint_file(ledger, attempt.solver, number)
+  })
+}
+
+// An open file can still be read if a recovery removes it.
+pub type Arrival = message(io.File) | end_of_messages | nothing
+
+// The message is counted before the solver sees any of it, so a solver never knows more than the
+// ledger says.
+pub fn Group.receive(self, attempt: Attempt, sender: Size) -> Arrival {
+  @take_turn((edit ledger) => {
+    arrival: Arrival = match ledger.receive(attempt, sender) {
+      some(:message(message)) => :message(io.open(@message_file(ledger, message)))
+      some(:end_of_messages) => :end_of_messages
+      none => return Arrival.nothing
+    }
+
+    @write(ledger)
+    arrival
+  })
+}
+
+// `checkpoint` is the attempt's own copy, which the solver may change or move.
+pub data Launch { attempt: Attempt, from: Mark, checkpoint: Path? }
+
+pub fn Group.start(self, solver: Size) -> Launch {
+  (attempt, from, folder, saved) = @take_turn((edit ledger) => {
+    mark = ledger.position(solver).mark
+    file = if mark is :checkpoint(number) {
+      some(io.open(@checkpoint_file(ledger, solver, number)))
+    } else {
+      none
+    }
+
+    started = ledger.start(solver)
+    io.make_folders(@attempt_folder(ledger, started), durable: false)
+    @write(ledger)
+    (started, mark, @attempt_folder(ledger, started), file)
+  })
+
+  original = saved else return Launch { attempt, from, checkpoint: none }
+  checkpoint: Path = "{folder}/checkpoint"
+  @unless_over(attempt, () => {
+    io.save_with(checkpoint, durable: false, add => original.read_with(piece => add(piece)))
+  })
+
+  Launch { attempt, from, checkpoint }
+}
