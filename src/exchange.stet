@@ -68,9 +68,21 @@ pub fn Group.save(self, attempt: Attempt, source: Path) {
 // An open file can still be read if a recovery removes it.
 pub type Arrival = message(io.File) | end_of_messages | nothing
 
+pub fn Group.receive(self, attempt: Attempt, sender: Size, limit: Duration) -> Arrival {
+  began = Clock.monotonic()
+  loop {
+    arrival = @receive_now(attempt, sender)
+    left = limit - (Clock.monotonic() - began)
+    if arrival is not :nothing or left <= 0s { return arrival }
+    _ = @wait_until(left, ledger => {
+      not ledger.is_current(attempt) or ledger.next_delivery(sender, attempt.solver) is not none
+    }) else return :nothing
+  }
+}
+
 // The message is counted before the solver sees any of it, so a solver never knows more than the
 // ledger says.
-pub fn Group.receive(self, attempt: Attempt, sender: Size) -> Arrival {
+fn Group.receive_now(self, attempt: Attempt, sender: Size) -> Arrival {
   @take_turn((edit ledger) => {
     arrival: Arrival = match ledger.receive(attempt, sender) {
       some(:message(message)) => :message(io.open(@message_file(ledger, message)))

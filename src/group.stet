@@ -9,14 +9,16 @@
 import codec
 import error
 import file_changes
+import file_watch
 import io
 import json
 import system { unquoted_line }
+import tasks
 import ./ledger { Attempt, AttemptIsOver, Ledger, Message, Name }
 import ./line { Mark }
 import ./report
 
-part exchange
+part exchange, waiting
 
 pub type Group { pub top: Path }
 

@@ -17,7 +17,7 @@ type Request =
   | recover(group: cli.File)  // recover from any crash now, and show the status
   | status(group: cli.File)  // show where each solver is, and what a crash would cost
   | send(receiver: Name, file: cli.File)  // in a solver: send a copy of the file
-  | receive(sender: Name)  // in a solver: print the sender's next message
+  | receive(sender: Name, Receive)  // in a solver: print the sender's next message
   | save(file: cli.File)  // in a solver: keep a copy of the file as a checkpoint
 
 Request is cli.Cli
@@ -34,6 +34,10 @@ Run is cli.Cli {
   group as "GROUP", solver as "SOLVER", program as "PROGRAM", arguments as "ARGUMENT"
 }
 
+data Receive {
+  wait: Duration?,  // give up after this long
+}
+
 type Names = List<Name> where it.size > 0, Set.of(it).size == it.size, "has a name twice"
 
 // Exit codes that a solver can act on.
@@ -41,9 +45,9 @@ const no_message: u8 = 3
 const sender_has_finished: u8 = 4
 const attempt_is_over: u8 = 5
 
-fn receive(sender: Name) -> u8 {
+fn receive(sender: Name, options: Receive) -> u8 {
   (group, attempt) = environment.caller()
-  match group.receive(attempt, group.find(sender)) {
+  match group.receive(attempt, group.find(sender), options.wait else forever) {
     :message(file) => {
       file.read_with(piece => io.write_stdout(piece))
       0
@@ -84,7 +88,7 @@ fn carry_out(request: Request) -> u8 {
       (group, attempt) = environment.caller()
       group.send(attempt, group.find(receiver), file.path())
     }
-    :receive(sender) => return receive(sender)
+    :receive(sender, options) => return receive(sender, options)
     :save(file) => {
       (group, attempt) = environment.caller()
       group.save(attempt, file.path())

@@ -2,7 +2,7 @@
 import exec { Script }
 import server/scenarios {
   CommandResult, HostProcess, becomes_true, check_all_or_nothing, check_concurrent, read_file,
-  run_command, start_command, write_file,
+  run_command, set_disk_fault, start_command, write_file,
 }
 
 with scenarios
@@ -118,7 +118,7 @@ fn save(solver: Str, text: Str, attempt: Int = 1) {
 
 // Returns the next message, or the exit code if there's none.
 fn next(receiver: Str, sender: Str, attempt: Int = 1) -> Text {
-  outcome = run_command(from(receiver, "receive {sender}", attempt))
+  outcome = run_command(from(receiver, "receive {sender} --wait 0s", attempt))
   if outcome.exit_code == 0 { outcome.stdout } else { "{outcome.stdout}exit {outcome.exit_code}" }
 }
 
@@ -167,5 +167,65 @@ test "nothing from an abandoned attempt is accepted, even if its file comes back
     send("deck", "cable", "fresh", attempt: 2)
     for number in 1..=2 { write_file("bridge/messages/deck.cable.{number}.1", "stale") }
     for text in ["fresh", "exit 3"] { expect next("cable", "deck") == text }
+  })
+}
+
+test "a receiver is woken as soon as its message is sent, and gives up when it said it would" {
+  with_bridge(() => {
+    for name in ["deck", "cable"] { _ = start_solver(name) }
+    patient = start_command(from("cable", "receive deck"))
+    hurried = start_command(from("cable", "receive wind --wait 3s"))
+    expect hurried.wait_for_exit(2900ms) is none and hurried.wait_for_exit(200ms) == 3
+    send("deck", "cable", "load")
+    expect patient.wait_for_exit(100ms) == 0 and patient.stdout() == "load"
+  })
+}
+
+test "a survivor recovers, only the affected go back, and what they're owed is replayed" {
+  with_bridge(() => {
+    (deck, cable, wind) = (start_solver("deck"), start_solver("cable"), start_solver("wind"))
+    save("cable", "taut")
+    send("wind", "cable", "gust")
+    send("deck", "cable", "load")
+    expect next("cable", "wind") == "gust" and next("cable", "deck") == "load"
+    save("cable", "loaded")
+    waiting = start_command(from("cable", "receive deck"))
+
+    kill_solver(deck)
+    expect becomes_true(1s, () => cable.stderr().ends_with("attempt 2 from checkpoint 1\n"))
+    expect waiting.wait_for_exit(1s) == 5
+    expect read_file("bridge/attempts/cable.2/checkpoint") == "taut"
+    expect next("cable", "wind", 2) == "gust" and next("cable", "deck", 2) == "exit 3"
+    expect status().contains("wind: in attempt 1")
+
+    logs = cable.stderr() + wind.stderr() + waiting.stderr()
+    expect logs.count("cable goes back to checkpoint 1: it used deck's abandoned message 1") == 1
+  })
+}
+
+test "a finished solver's run ends only when no crash can undo it" {
+  with_bridge(() => {
+    (deck, cable) = (start_solver("deck"), start_solver("cable", "brief"))
+    send("deck", "cable", "load")
+    expect next("cable", "deck") == "load"
+    expect cable.wait_for_exit(20s) is none and status().contains("cable: finished")
+    if each(true, false) {
+      save("deck", "loaded")
+      expect cable.wait_for_exit(1s) == 0
+    } else {
+      kill_solver(deck)
+      expect becomes_true(1s, () => cable.stderr().ends_with("attempt 2 from the beginning\n"))
+    }
+  })
+}
+
+test "a full disk delays a recovery, and stops no healthy solver" {
+  with_bridge(() => {
+    (deck, cable) = (start_solver("deck"), start_solver("cable"))
+    set_disk_fault(:full)
+    kill_solver(deck)
+    expect cable.wait_for_exit(5s) is none and cable.stderr().count("can't recover yet") == 1
+    set_disk_fault(:ok)
+    expect becomes_true(1s, () => cable.stderr().contains("deck goes back"))
   })
 }

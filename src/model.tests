@@ -15,6 +15,7 @@ type Model {
   diaries: List<List<Entry>> = [[], [], []],
   running: Map<Size, Attempt> = Map(),
   past_attempts: List<Attempt> = [],
+  done: Set<Size> = Set(),
   stamps: Int = 0,
   message_files: Map<Message, Int> = Map(),  // Each holds a stamp.
   cleared_files: Set<Message> = Set(),
@@ -158,7 +159,12 @@ fn compare(steps: [Step]) {
       }
     }
 
-    for solver in 0..3 { expect real.position(solver).mark == model.mark(solver) }
+    for solver in 0..3 {
+      expect real.position(solver).mark == model.mark(solver)
+      if real.is_done(solver) { model.done.add(solver) }
+      if model.done.has(solver) { expect model.mark(solver) is :end }
+    }
+
     for attempt in model.past_attempts { expect real.save(attempt) fails AttemptIsOver {} }
   }
 }

@@ -109,3 +109,9 @@ fn Ledger.owed_on(self, points: [Size]) -> List<Span> {
 
 // The messages that are waiting to be received now.
 pub fn Ledger.owed(self) -> List<Span> { @owed_on(@restart_line([])) }
+
+// Whether a solver has finished, and would stay finished even if all the others crashed.
+pub fn Ledger.is_done(self, solver: Size) -> Bool {
+  everyone = List.filled_by(@solvers.size, other => Size(other))
+  @timelines[solver][@restart_line(everyone)[solver]].mark is :end
+}

@@ -6,7 +6,7 @@ import system { unquoted_line }
 import tasks
 import ./environment
 import ./group { Group, Launch }
-import ./ledger { AttemptIsOver }
+import ./ledger { Attempt, AttemptIsOver }
 import ./report
 
 // How long a solver has to clean up, between SIGTERM and SIGKILL.
@@ -15,7 +15,7 @@ pub const grace = 5s
 type Supervisor { group: read Group, name: Str, command: read Command, alive: io.Lock }
 type Outcome = finished | crashed | stopped
 
-// Returns when the solver has finished, or this task is canceled.
+// Returns when the solver has finished for good, or this task is canceled.
 pub fn run(group: Group, name: Str, command: Command, restarts: Size) {
   solver = group.find(name)
   supervisor = Supervisor { group, name, command, alive: group.hold_alive_lock(name) }
@@ -24,7 +24,7 @@ pub fn run(group: Group, name: Str, command: Command, restarts: Size) {
   group.recover([solver])
 
   var crashes = 0
-  while not tasks.is_canceled() and not group.read().has_finished(solver) {
+  while not tasks.is_canceled() and supervisor.needs_attempt(solver) {
     outcome = supervisor.run_attempt(group.start(solver)) catch AttemptIsOver(_) { :stopped }
     if outcome is :crashed { crashes += 1 }
     if crashes > restarts {
@@ -35,26 +35,59 @@ pub fn run(group: Group, name: Str, command: Command, restarts: Size) {
 
 fn Supervisor.say(self, news: Str) { Log.line("together: {@name} {unquoted_line(news)}") }
 
+// A solver that has finished may have used others' unsaved work. So this waits until it's known
+// whether that solver has to go back.
+fn Supervisor.needs_attempt(self, solver: Size) -> Bool {
+  if not @group.read().has_finished(solver) { return true }
+  ledger = @group.wait_until(forever, now => not now.has_finished(solver) or now.is_done(solver))
+    else return false
+  if not ledger.has_finished(solver) { return true }
+
+  // What was read may not be on the disk yet, and this writes it there.
+  @group.recover([])
+  @say("is done")
+  false
+}
+
+// Returns how the solver's program ended, or none if it has to be stopped.
+fn Supervisor.watch(self, child: exec.Child, attempt: Attempt) -> exec.StopResult? {
+  (failure, ending) = tasks.race(
+    () => {
+      _ = @group.wait_until(forever, ledger => not ledger.is_current(attempt)) catch e {
+        return if tasks.is_canceled() { none } else { some(error.other("{e}")) }
+      }
+
+      none
+    },
+    () => exec.wait_for_end(child),
+  )
+
+  if failure is some(reason) { fail reason }
+
+  // A program that was signaled along with this one may exit with 0 before its work is done.
+  if ending is :timed_out or tasks.is_canceled() { none } else { ending }
+}
+
 fn Supervisor.run_attempt(self, launch: Launch) -> Outcome {
   attempt = launch.attempt
   child = @group.unless_over(attempt, () => @start_program(launch))
   @say("starts attempt {attempt.number} from {report.place(launch.from)}")
 
-  ending = exec.wait_for_end(child)
+  ending = @watch(child, attempt) else {
+    @say("is being stopped")
+    _ = exec.stop(child, :term, grace)
+    return :stopped
+  }
 
-  // A program that was signaled along with this one may exit with 0 before its work is done.
-  match if tasks.is_canceled() { :timed_out } else { ending } {
-    :timed_out => {
-      _ = exec.stop(child, :term, grace)
-      return :stopped
-    }
+  match ending {
     :exited(0) => {
       @group.finish(attempt)
+      @say("has finished, unless another's crash sends it back")
       return :finished
     }
     :exited(code) => @say("exited with {code}")
     :killed(signal) => @say("was killed by signal {signal}")
-    :gone => panic("nothing else waits for the child")
+    :gone | :timed_out => panic("the child has ended, and nothing else waits for it")
   }
 
   @group.report_crash(attempt)
