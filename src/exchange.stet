@@ -25,21 +25,13 @@ fn numbered_name(ledger: Ledger, solver: Size, number: Size) -> Text {
   "{ledger.name(solver)}.{number}"
 }
 
-// Copies a solver's file into the group. `record` enters it in the ledger, and says where it goes.
-fn Group.add_file(
-  self,
-  attempt: Attempt,
-  source: Path,
-  record: fn(edit Ledger) -> Path fails AttemptIsOver,
-) {
+// Copies a solver's file into its attempt's folder, from where a rename can put it in its place.
+fn Group.draft(self, attempt: Attempt, source: Path) -> Path {
   draft: Path = "{@attempt_folder(@read(), attempt)}/draft.{codec.hex(Random.bytes(16))}"
 
   // This refuses a pipe, which would look complete even if the solver died while filling it.
   @unless_over(attempt, () => io.copy_file(source, draft))
-  @take_turn((edit ledger) => {
-    io.rename(draft, record(edit ledger))
-    @write(ledger)
-  })
+  draft
 }
 
 // Does work in an attempt's folder, which a recovery may take away at any time. If that's why the
@@ -52,16 +44,20 @@ pub fn Group.unless_over<T: Owned, E>(self, attempt: Attempt, work: fn() -> T fa
 }
 
 pub fn Group.send(self, attempt: Attempt, receiver: Size, source: Path) {
-  @add_file(attempt, source, (edit ledger) => {
+  draft = @draft(attempt, source)
+  @take_turn((edit ledger) => {
     message = ledger.send(attempt, receiver)
-    @message_file(ledger, message)
+    io.rename(draft, @message_file(ledger, message))
+    @write(ledger)
   })
 }
 
 pub fn Group.save(self, attempt: Attempt, source: Path) {
-  @add_file(attempt, source, (edit ledger) => {
+  draft = @draft(attempt, source)
+  @take_turn((edit ledger) => {
     number = ledger.save(attempt)
-    @checkpoint_file(ledger, attempt.solver, number)
+    io.rename(draft, @checkpoint_file(ledger, attempt.solver, number))
+    @write_and_sweep(edit ledger)
   })
 }
 

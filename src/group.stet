@@ -18,7 +18,7 @@ import ./ledger { Attempt, AttemptIsOver, Ledger, Message, Name }
 import ./line { Mark }
 import ./report
 
-part exchange, waiting
+part exchange, sweeping, waiting
 
 pub type Group { pub top: Path }
 
@@ -54,7 +54,11 @@ pub fn Group.read(self) -> Ledger {
   }
 }
 
-fn Group.write(self, ledger: Ledger) { io.save(@ledger_file(), json.encode(ledger)) }
+fn Group.write(self, ledger: Ledger) {
+  claim if succeeds { io.save(durable: true) returned _ }
+
+  io.save(@ledger_file(), json.encode(ledger))
+}
 
 pub fn Group.find(self, name: Str) -> Size {
   @read().find(name) else fail error.other("the group has no solver named {unquoted_line(name)}")
@@ -108,7 +112,7 @@ fn Group.take_turn<T: Owned, E>(self, work: fn(edit Ledger) -> T fails E) -> T {
 fn Group.roll_back(self, edit ledger: Ledger, crashed: [Size]) {
   lines = report.plan_lines(ledger, ledger.plan(crashed))
   ledger.recover(crashed)
-  @write(ledger)
+  @write_and_sweep(edit ledger)
   for text in lines { Log.line("together: {unquoted_line(text)}") }
 }
 
@@ -128,6 +132,6 @@ pub fn Group.report_crash(self, attempt: Attempt) {
 pub fn Group.finish(self, attempt: Attempt) {
   @take_turn((edit ledger) => {
     ledger.finish(attempt)
-    @write(ledger)
+    @write_and_sweep(edit ledger)
   })
 }

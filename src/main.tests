@@ -1,8 +1,9 @@
 // These tests run the real main on a simulated machine.
 import exec { Script }
+import tasks
 import server/scenarios {
-  CommandResult, HostProcess, becomes_true, check_all_or_nothing, check_concurrent, read_file,
-  run_command, set_disk_fault, start_command, write_file,
+  CommandResult, HostProcess, becomes_true, check_all_or_nothing, check_concurrent, power_loss,
+  read_file, run_command, set_disk_fault, start_command, write_file,
 }
 
 with scenarios
@@ -227,5 +228,108 @@ test "a full disk delays a recovery, and stops no healthy solver" {
     expect cable.wait_for_exit(5s) is none and cable.stderr().count("can't recover yet") == 1
     set_disk_fault(:ok)
     expect becomes_true(1s, () => cable.stderr().contains("deck goes back"))
+  })
+}
+
+fn is_kept(file: Str) -> Bool { read_file("bridge/{file}") is not none }
+
+// Cable's second checkpoint has a message from wind, and one that deck hasn't saved.
+fn entangle() -> List<HostProcess> {
+  solvers = ["deck", "cable", "wind"].map(name => start_solver(name))
+  send("wind", "cable", "gust")
+  for name in ["deck", "cable", "wind"] { save(name, "{name}-1") }
+  send("deck", "cable", "load")
+  expect next("cable", "wind") == "gust" and next("cable", "deck") == "load"
+  save("cable", "cable-2")
+  solvers
+}
+
+test "files go as soon as a save makes them unneeded" {
+  with_bridge(() => {
+    _ = entangle()
+    older = ["checkpoints/deck.1", "checkpoints/cable.1", "messages/wind.cable.1.1"]
+    expect older.all(is_kept)
+    save("deck", "deck-2")
+    expect not older.any(is_kept)
+    expect ["deck.2", "cable.2", "wind.1"].all(name => is_kept("checkpoints/{name}"))
+  })
+}
+
+// Cuts the power, starts every solver again, and returns their checkpoints and cable's messages.
+fn state_after_power_cut() -> Text {
+  power_loss()
+  checkpoints = ["deck", "cable", "wind"].map(name => {
+    _ = start_solver(name)
+    read_file("bridge/attempts/{name}.2/checkpoint") else "none"
+  })
+
+  "{checkpoints.join(" ")}, {next("cable", "wind", 2)}, {next("cable", "deck", 2)}"
+}
+
+const rolled_back = "deck-1 cable-1 wind-1, gust, exit 3"
+
+test "a recovery that's interrupted at any point comes out the same" {
+  with_bridge(() => {
+    _ = entangle()
+    power_loss()
+    _ = simulate(() => run_command("recover bridge"))
+    expect state_after_power_cut() == rolled_back
+    expect not is_kept("checkpoints/cable.2") and not is_kept("messages/deck.cable.1.1")
+  })
+}
+
+test "of several recoveries at once, one does the work" {
+  with_bridge(() => {
+    _ = entangle()
+    power_loss()
+    outcomes = simulate(only: [], () => tasks.map_index(3, _ => run_command("recover bridge")))
+    expect outcomes.all(outcome => outcome.exit_code == 0)
+    expect outcomes.count(outcome => outcome.stderr.contains("goes back")) == 1
+    expect state_after_power_cut() == rolled_back
+  })
+}
+
+test "a save that's interrupted counts in full or not at all" {
+  with_bridge(() => {
+    _ = entangle()
+    write_file("state", "deck-2")
+    outcome = simulate(() => run_command(from("deck", "save state")))
+    state = state_after_power_cut()
+    expect state == "deck-2 cable-2 wind-1, exit 3, exit 3"
+      or (outcome.exit_code != 0 and state == rolled_back)
+  })
+}
+
+test "a send that's interrupted arrives whole or not at all" {
+  with_bridge(() => {
+    _ = start_solver("deck")
+    write_file("message", "load")
+    outcome = simulate(() => run_command(from("deck", "send cable message")))
+    _ = start_solver("cable")
+    arrival = next("cable", "deck")
+    if status().starts_with("deck: in attempt 1") {
+      expect arrival == "load" or (outcome.exit_code != 0 and arrival == "exit 3")
+    } else {
+      expect arrival == "exit 3"
+    }
+  })
+}
+
+test "solvers that send, receive and save at the same time lose and repeat nothing" {
+  with_bridge(() => {
+    for name in ["deck", "cable"] { _ = start_solver(name) }
+    (_, _, arrivals) = simulate(
+      only: [],
+      () => tasks.all(
+        () => {
+          _ = tasks.map(["load", "sway"], text => send("deck", "cable", text))
+        },
+        () => save("cable", "taut"),
+        () => tasks.map_index(2, _ => run_command(from("cable", "receive deck")).stdout),
+      ),
+    )
+
+    expect arrivals.sorted() == ["load", "sway"] and next("cable", "deck") == "exit 3"
+    expect status().contains("cable: in attempt 1; checkpoints kept: 1")
   })
 }
