@@ -18,9 +18,64 @@ expect_text() {
   grep -qF -- "$2" "$1" || { echo "expected '$2' in $1, but got: $(cat "$1")"; exit 1; }
 }
 
-expect_exit 0 "$PROGRAM" init bridge deck cable
-expect_exit 0 "$PROGRAM" status bridge
-expect_text out 'deck: waiting at the beginning'
+wait_for_file() {
+  for _ in $(seq 600); do
+    if [ -e "$1" ]; then return; fi
+    sleep 0.1
+  done
+  echo "$1 never appeared"
+  exit 1
+}
 
-expect_exit 0 "$PROGRAM" --help
-expect_text out usage
+mkdir commands
+ln -s "$PROGRAM" commands/together
+PATH=$PWD/commands:$PATH
+example=$(dirname "$0")/../examples/solver.sh
+
+# README.md's example gets the answers that it would have got with no crash.
+together init bridge deck cable wind
+{
+  timeout 100 together run bridge deck -- "$example" wind cable 2 &
+  timeout 100 together run bridge cable -- "$example" deck wind 3 &
+  timeout 100 together run bridge wind -- "$example" cable deck 6 &
+  wait
+} >> answers 2>> log
+
+deck=2 cable=3 wind=6
+for _ in $(seq 12); do
+  set -- $((deck * 3 + wind)) $((cable * 3 + deck)) $((wind * 3 + cable))
+  deck=$(($1 % 1000)) cable=$(($2 % 1000)) wind=$(($3 % 1000))
+done
+printf 'cable: %s\ndeck: %s\nwind: %s\n' "$cable" "$deck" "$wind" > expected
+sort -u answers | diff expected -
+expect_text log 'deck starts attempt 2 from checkpoint 3'
+expect_text log 'cable starts attempt 2 from checkpoint 2'
+expect_text log 'wind starts attempt 2 from checkpoint 1'
+
+# Large and empty files come through unchanged, from any working folder. A pipe is refused.
+together init files writer reader
+mkdir elsewhere
+head -c 64M /dev/urandom > elsewhere/large
+: > elsewhere/empty
+mkfifo elsewhere/pipe
+expect_exit 0 timeout 100 together run files writer --restarts 1 -- sh -ec '
+  cd elsewhere
+  if [ -z "$TOGETHER_CHECKPOINT" ]; then together save large; exit 1; fi
+  if together save pipe; then exit 1; fi
+  together send reader "$TOGETHER_CHECKPOINT"
+  together send reader empty'
+expect_exit 0 together run files reader -- sh -ec 'together receive writer; together receive writer'
+cmp out elsewhere/large
+
+# A killed supervisor takes all of its solver's processes with it, even one in another session,
+# before the next attempt starts.
+together init tree deck
+together run tree deck -- sh -c 'setsid flock held sh -c ": > ready; sleep 60" & wait' 2> log &
+wait_for_file ready
+kill -9 $!
+expect_exit 0 together run tree deck --restarts 0 -- flock --nonblock held true
+expect_text err 'deck goes back to the beginning: it crashed'
+
+together init typo deck
+expect_exit 1 together run typo deck -- ./missing
+expect_text err "can't start deck: no such file or folder"
