@@ -25,8 +25,7 @@ pub fn Group.wait_until(self, limit: Duration, is_ready: fn(Ledger) -> Bool) -> 
 
     // A recovery that has to wait, as for room on the disk, is no reason to stop a healthy solver.
     if not @find_crashed(ledger).is_empty() {
-      @recover([]) catch e {
-        if tasks.is_canceled() { return none }
+      tasks.uncanceled(forever, () => @recover([])) catch e {
         if not has_warned { Log.line("together: can't recover yet: {e}") }
         has_warned = true
       }
