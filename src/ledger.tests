@@ -65,8 +65,8 @@ test "a crash takes back only those who used what it forgot, and replays what th
 
   expect ledger.plan([deck]) == Plan {
     rollbacks: [
-      Rollback { solver: deck, to: :checkpoint(1), cause: :crashed },
-      Rollback { solver: cable, to: :checkpoint(1), cause: :used_message(deck, 2) },
+      Rollback { solver: deck, to: :checkpoint(1), causes: [:crashed] },
+      Rollback { solver: cable, to: :checkpoint(1), causes: [:used_message(deck, 2)] },
     ],
     replays: [Span { sender: wind, receiver: cable, first: 1, last: 1 }],
   }
@@ -96,7 +96,7 @@ test "a finished solver goes back if it must, and so does one that saw it finish
   ledger.finish(first(cable))
   expect ledger.receive(first(wind), cable) == :end_of_messages
   expect ledger.plan([cable]) == Plan {}
-  expect ledger.plan([deck]).rollbacks.map(rollback => rollback.cause)
+  expect ledger.plan([deck]).rollbacks.flat_map(rollback => rollback.causes)
     == [:crashed, :used_message(deck, 1), :saw_end(cable)]
 }
 

@@ -6,7 +6,8 @@ pub type Cause =
   | used_message(sender: Size, number: Size)  // Its sender no longer remembers sending it.
   | saw_end(sender: Size)                     // That solver is no longer finished.
 
-pub data Rollback { solver: Size, to: Mark, cause: Cause }
+// A solver that crashed may also have used something that another's rollback takes away.
+pub data Rollback { solver: Size, to: Mark, causes: List<Cause> }
 
 // The messages from `first` to `last`, inclusive.
 pub data Span { sender: Size, receiver: Size, first: Size, last: Size }
@@ -68,8 +69,10 @@ pub fn Ledger.plan(self, crashed: [Size]) -> Plan {
   var plan = Plan {}
   for solver, timeline in @timelines {
     if restart[solver] == timeline.size - 1 { continue }
-    cause = @obstacle(restart, solver) else :crashed
-    plan.rollbacks.push(Rollback { solver, to: timeline[restart[solver]].mark, cause })
+    var causes = List<Cause>()
+    if crashed.has(solver) and @is_running(solver) { causes.push(:crashed) }
+    if @obstacle(restart, solver) is some(cause) { causes.push(cause) }
+    plan.rollbacks.push(Rollback { solver, to: timeline[restart[solver]].mark, causes })
   }
 
   for span in @owed_on(restart) {

@@ -13,9 +13,9 @@ pub fn place(mark: Mark) -> Text {
 
 fn reason(ledger: Ledger, cause: Cause) -> Text {
   match cause {
-    :crashed => "it crashed"
-    :used_message(sender, number) => "it used {ledger.name(sender)}'s abandoned message {number}"
-    :saw_end(sender) => "it saw {ledger.name(sender)} finish"
+    :crashed => "crashed"
+    :used_message(sender, number) => "used {ledger.name(sender)}'s abandoned message {number}"
+    :saw_end(sender) => "saw {ledger.name(sender)} finish"
   }
 }
 
@@ -32,7 +32,8 @@ fn messages(ledger: Ledger, span: Span) -> Text {
 pub fn plan_lines(ledger: Ledger, plan: Plan) -> List<Text> {
   rollbacks = plan.rollbacks.map(rollback => {
     name = ledger.name(rollback.solver)
-    "{name} goes back to {place(rollback.to)}: {reason(ledger, rollback.cause)}"
+    reasons = rollback.causes.map(cause => reason(ledger, cause)).join(", and ")
+    "{name} goes back to {place(rollback.to)}: it {reasons}"
   })
 
   replays =

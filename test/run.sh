@@ -48,6 +48,7 @@ for _ in $(seq 12); do
 done
 printf 'cable: %s\ndeck: %s\nwind: %s\n' "$cable" "$deck" "$wind" > expected
 sort -u answers | diff expected -
+expect_text log "deck goes back to checkpoint 3: it crashed, and used wind's abandoned message 7"
 expect_text log 'deck starts attempt 2 from checkpoint 3'
 expect_text log 'cable starts attempt 2 from checkpoint 2'
 expect_text log 'wind starts attempt 2 from checkpoint 1'
