@@ -80,3 +80,13 @@ expect_text err 'deck goes back to the beginning: it crashed'
 together init typo deck
 expect_exit 1 together run typo deck -- ./missing
 expect_text err "can't start deck: no such file or folder"
+
+# A message or a checkpoint that has gone missing is reported, and not skipped.
+together init damaged deck cable
+expect_exit 1 together run damaged deck --restarts 0 -- sh -ec '
+  together send cable expected; together save expected; exit 1'
+rm damaged/messages/deck.cable.1.1 damaged/checkpoints/deck.1
+expect_exit 1 together run damaged cable --restarts 0 -- together receive deck
+expect_text err 'deck.cable.1.1": no such file'
+expect_exit 1 together run damaged deck -- true
+expect_text err 'deck.1": no such file'
