@@ -1,8 +1,9 @@
 # Notes
 
 ## Open questions
-- SPEC.md doesn't say how a solver is told to go back. Here each solver runs under a supervisor, which stops it and starts it again from the checkpoint. Can every solver be restarted like that?
-- SPEC.md doesn't say where the solvers run. Here they share one folder on one Linux machine. A network file system hasn't been tried.
+- SPEC.md doesn't say how a solver is told to go back. Here each solver runs under a supervisor, which stops it and starts it again from the checkpoint. Can every solver be restarted like that, and run a command to send, receive and save?
+- SPEC.md doesn't say where the solvers run. Here they share one folder on one Linux machine, as one user. A network file system hasn't been tried.
+- Should a checkpoint be kept in case another is damaged? Here "can never be needed" assumes that synced files last, so there's no spare.
 
 ## Rules that must always hold
 1. After a recovery, no solver remembers receiving a message that its sender hasn't sent.
@@ -11,3 +12,13 @@
 4. Every message that's still owed is delivered, once and in order.
 5. A checkpoint or a message is cleared only if no recovery can ever need it.
 6. A kill or a power cut at any moment, even during a recovery, leaves a group that can carry on.
+
+## Other rules
+- `init` needs a new or empty folder, and fixes the group's solvers for good. A name is 1 to 100 ASCII letters, digits, `-` or `_`, so that two fit in a file's name.
+- Anything in the group's checkpoints/, messages/ or attempts/ that isn't needed is removed at each save, finish and recovery. That includes the last checkpoint of a solver that has finished for good, so a solver syncs its results elsewhere before it exits.
+- A solver that has finished still goes back if it used an abandoned message, and so does any solver that `receive` told of its end.
+- A solver is stopped by SIGTERM, and SIGKILL 5 s later. Whatever it leaves running when it exits is killed.
+- SIGINT, SIGTERM or SIGHUP to `run` stops its solver, which counts as a crash for the others. A solver that hangs hasn't crashed.
+- A solver gets no standard input, since that couldn't be replayed. Its descriptor 3 is its lock, which it may close but mustn't unlock.
+- `send` and `save` take only a regular file, because a pipe looks complete even if its writer died.
+- A missing checkpoint or message, or a damaged ledger, is an error, and is never skipped.
