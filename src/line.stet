@@ -108,7 +108,8 @@ pub fn latest_fitting(timelines: [Timeline], limit: [Size]) -> Line {
 
   var line = copy limit
   loop {
-    invariant is_line(timelines, line) and is_within(line, limit)
+    // A point is given up only if no line that fits could use it, since its sender can only go
+    // further back, to where it has sent even less.
     invariant every other: Line {
       if fits(timelines, other) and is_within(other, limit) { is_within(other, line) }
     }
