@@ -42,6 +42,13 @@ pub type Ledger { pub readonly solvers: List<Solver>, pub readonly timelines: Li
     every sent in solver.attempts { sent.size == @solvers.size }
   }
 
+  // The record of attempts only grows, so what was abandoned stays abandoned.
+  claim every method {
+    @solvers.size == (old self).solvers.size and every solver, was in (old self).solvers {
+      @solvers[solver].attempts.first_items(was.attempts.size) == was.attempts
+    }
+  }
+
 pub Ledger is Json { is_saved = true }
 
 // No solver remembers receiving a message that its sender hasn't sent.
