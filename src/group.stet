@@ -7,6 +7,7 @@
 //     messages/SENDER.RECEIVER.NUMBER.ATTEMPT
 //     attempts/SOLVER.ATTEMPT/                 files that matter only while that attempt runs
 import codec
+import crc
 import error
 import file_changes
 import file_watch
@@ -49,15 +50,29 @@ fn Group.missing(self) -> error.Error {
 pub fn Group.read(self) -> Ledger {
   saved = io.read(@ledger_file()) catch io.Error { reason: :missing, .. } { fail @missing() }
 
-  json.decode_saved<Ledger>(saved) catch e {
+  decode(saved) catch e {
     fail error.other("{@ledger_file().display()} is damaged: {e}")
   }
+}
+
+// A ledger with one wrong digit could still make sense, and have needed files removed.
+data LedgerFile is json.Json { crc32: u32, ledger: json.RawJson }
+
+fn encode(ledger: Ledger) -> Text {
+  raw = json.encode_raw(ledger)
+  json.encode(LedgerFile { crc32: crc.crc32(0, raw.text()), ledger: raw })
+}
+
+fn decode(saved: [u8]) -> Ledger {
+  file = json.decode_strict<LedgerFile>(saved)
+  if crc.crc32(0, file.ledger.text()) != file.crc32 { fail error.other("its checksum is wrong") }
+  json.decode_saved<Ledger>(file.ledger.text())
 }
 
 fn Group.write(self, ledger: Ledger) {
   claim if succeeds { io.save(durable: true) returned _ }
 
-  io.save(@ledger_file(), json.encode(ledger))
+  io.save(@ledger_file(), encode(ledger))
 }
 
 pub fn Group.find(self, name: Str) -> Size {

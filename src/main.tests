@@ -47,6 +47,14 @@ test "a damaged ledger is reported" {
   })
 }
 
+test "a damaged ledger is reported even if it still parses" {
+  with_bridge(() => {
+    saved = read_file("bridge/ledger.json") else panic("the group has a ledger")
+    write_file("bridge/ledger.json", saved.replace(`"sent":[0,0,0]`, `"sent":[0,0,4]`))
+    expect_refusal("recover bridge", 1, "its checksum is wrong")
+  })
+}
+
 test "a group is made whole or not at all" {
   with_machine(() => check_all_or_nothing("init bridge deck cable", reads: ["status bridge"]))
 }
