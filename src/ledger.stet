@@ -98,6 +98,12 @@ pub fn Ledger.is_running(self, solver: Size) -> Bool { @position(solver).mark is
 pub fn Ledger.has_finished(self, solver: Size) -> Bool { @position(solver).mark is :end }
 
 pub fn Ledger.is_current(self, attempt: Attempt) -> Bool {
+  require attempt.solver < @solvers.size
+
+  // An attempt doesn't count once its solver is at a saved point or its end, or has started again.
+  claim if @position(attempt.solver).mark is not :unsaved { not result }
+  claim if attempt.number < @solvers[attempt.solver].attempts.size { not result }
+
   @is_running(attempt.solver) and attempt.number == @solvers[attempt.solver].attempts.size
 }
 
@@ -107,6 +113,7 @@ pub fn Ledger.start(edit self, solver: Size) -> Attempt {
   claim result.solver == solver and @is_current(result)
   claim @solvers[solver].attempts == (old self).solvers[solver].attempts + [@position(solver).sent]
   claim @position(solver) == Point { ..(old self).position(solver), mark: :unsaved }
+  claim result.number == (old self).solvers[solver].attempts.size + 1
 
   point = Point { ..@position(solver), mark: :unsaved }
   @solvers[solver].attempts.push(point.sent)
@@ -124,6 +131,7 @@ pub fn Ledger.send(edit self, attempt: Attempt, receiver: Size) -> Message {
       and result.attempt == attempt.number
       and result.number == (old self).position(attempt.solver).sent[receiver] + 1
       and result.number == @position(attempt.solver).sent[receiver]
+      and result.number == @position(attempt.solver).messages_to(receiver)
   }
 
   if not @is_current(attempt) { fail AttemptIsOver {} }
@@ -214,6 +222,12 @@ pub fn Ledger.finish(edit self, attempt: Attempt) {
   require attempt.solver < @solvers.size
   claim succeeds == (old self).is_current(attempt)
   claim if succeeds { @has_finished(attempt.solver) } else { identical(self, old self) }
+
+  // Finishing neither loses a message nor makes one up.
+  claim every peer in 0..@solvers.size {
+    @position(attempt.solver).messages_to(peer)
+      == (old self).position(attempt.solver).messages_to(peer)
+  }
 
   if not @is_current(attempt) { fail AttemptIsOver {} }
   position = @position(attempt.solver)
