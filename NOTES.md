@@ -15,7 +15,7 @@
 
 ## Other rules
 - `init` needs a new or empty folder, and fixes the group's solvers for good. A name is 1 to 100 ASCII letters, digits, `-` or `_`, so that two fit in a file's name.
-- Anything in the group's checkpoints/, messages/ or attempts/ that isn't needed is removed at each save, finish and recovery. That includes the last checkpoint of a solver that has finished for good, so a solver syncs its results elsewhere before it exits.
+- Anything in the group's checkpoints/, messages/ or attempts/ that isn't needed is removed at each save, finish and recovery. That includes the last checkpoint of a solver that has finished for good, so a solver syncs its results elsewhere before it exits. The folder of an abandoned attempt that's still writing there may last until the next of those.
 - A solver that has finished still goes back if it used an abandoned message, and so does any solver that `receive` told of its end.
 - A solver is stopped by SIGTERM, and SIGKILL 5 s later. Whatever it leaves running when it exits is killed.
 - SIGINT, SIGTERM or SIGHUP to `run` stops its solver, which counts as a crash for the others. A solver that hangs hasn't crashed.

@@ -29,8 +29,15 @@ fn numbered_name(ledger: Ledger, solver: Size, number: Size) -> Text {
 fn Group.draft(self, attempt: Attempt, source: Path) -> Path {
   draft: Path = "{@attempt_folder(@read(), attempt)}/draft.{codec.hex(Random.bytes(16))}"
 
-  // This refuses a pipe, which would look complete even if the solver died while filling it.
-  @unless_over(attempt, () => io.copy_file(source, draft))
+  @unless_over(attempt, () => {
+    // This refuses a pipe, which would look complete even if the solver died while filling it.
+    io.copy_file(source, draft, durable: false)
+
+    // A sync during the copy would warn of lost data if a recovery had removed the folder. The
+    // rename syncs too, but this spares it the slow part, which it would do under the lock.
+    io.sync(draft)
+  })
+
   draft
 }
 

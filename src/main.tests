@@ -2,8 +2,8 @@
 import exec { Script }
 import tasks
 import server/scenarios {
-  CommandResult, HostProcess, becomes_true, check_all_or_nothing, check_concurrent, power_loss,
-  read_file, run_command, set_disk_fault, start_command, write_file,
+  CommandResult, HostProcess, becomes_true, check_all_or_nothing, check_concurrent, checkpoint,
+  main_host, power_loss, read_file, run_command, set_disk_fault, start_command, write_file,
 }
 
 with scenarios
@@ -339,5 +339,47 @@ test "solvers that send, receive and save at the same time lose and repeat nothi
 
     expect arrivals.sorted() == ["load", "sway"] and next("cable", "deck") == "exit 3"
     expect status().contains("cable: in attempt 1; checkpoints kept: 1")
+  })
+}
+
+// A command copies its file outside the lock, into a folder that the recovery removes. Each of the
+// two is paused at every step, while the other runs.
+test "a recovery that overtakes a send or a save raises no false alarm" {
+  with_bridge(() => {
+    kill_solver(start_solver("deck"))
+    write_file("state", "late")
+    late = from("deck", each("send cable state", "save state"))
+    since = checkpoint()
+    check_concurrent(late, "recover bridge", reads: ["status bridge"])
+    check_concurrent("recover bridge", late, reads: ["status bridge"])
+
+    // The runtime warns of lost data when a sync ends like this.
+    expect Disk.sync_yielding.calls.all(call => call.result is not :failed(:missing))
+
+    // A pause can be long enough for the other command to say what it's waiting for.
+    said = since.log_lines().filter(text => not text.starts_with("waiting for the lock"))
+    expect Set.of(said).keys().sorted()
+      == ["together: deck goes back to the beginning: it crashed", "together: this attempt is over"]
+  })
+}
+
+test "a folder that its abandoned attempt is still filling is left quietly for the next sweep" {
+  with_bridge(() => {
+    kill_solver(start_solver("deck"))
+    write_file("bridge/attempts/deck.1/scratch", "")
+    recovery = simulate(only: [], () => {
+      process = start_command("recover bridge")
+      var count = 0
+      while process.wait_for_exit(100ms) is none {
+        count += 1
+        write_file("bridge/attempts/deck.1/scratch-{count}", "")
+      }
+
+      process
+    })
+
+    expect recovery.stderr() == "together: deck goes back to the beginning: it crashed\n"
+    expect run_command("recover bridge").stderr == ""
+    expect not main_host().edit_disk(disk => disk.is_folder("bridge/attempts/deck.1"))
   })
 }

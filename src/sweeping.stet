@@ -33,6 +33,10 @@ fn Group.sweep(self, ledger: Ledger) {
 
 fn keep_only(folder: Path, needed: Set<Text>) {
   for name in io.list_names(folder) {
-    if not needed.has(name) { io.remove_tree("{folder}/{name}", durable: false) }
+    if needed.has(name) { continue }
+
+    // An attempt that hasn't been stopped yet may add a file to its folder meanwhile. Nothing in
+    // there counts, and the next sweep removes it.
+    io.remove_tree("{folder}/{name}", durable: false) catch io.Error { reason: :not_empty, .. } {}
   }
 }
