@@ -15,9 +15,10 @@
 
 ## Other rules
 - `init` needs a new or empty folder, and fixes the group's solvers for good. A name is 1 to 100 ASCII letters, digits, `-` or `_`, so that two fit in a file's name.
-- Anything in the group's checkpoints/, messages/ or attempts/ that isn't needed is removed at each save, finish and recovery. That includes the last checkpoint of a solver that has finished for good, so a solver syncs its results elsewhere before it exits. The folder of an abandoned attempt that's still writing there may last until the next of those.
+- Anything in the group's checkpoints/, messages/ or attempts/ that isn't needed is removed at each start, save, finish and recovery. That includes the last checkpoint of a solver that has finished for good, so a solver syncs its results elsewhere before it exits. An abandoned attempt keeps its folder, and so its copy of the checkpoint, until it has stopped.
 - A solver that has finished still goes back if it used an abandoned message, and so does any solver that `receive` told of its end.
-- A solver is stopped by SIGTERM, and SIGKILL 5 s later. Whatever it leaves running when it exits is killed.
+- A solver is stopped by SIGTERM, and SIGKILL 5 s later. Whatever it leaves running when it exits is killed, and a line on standard error says so.
+- A command waits as long as it takes for recovery.lock, and says so on standard error after 10 s.
 - SIGINT, SIGTERM or SIGHUP to `run` stops its solver, which counts as a crash for the others. A solver that hangs hasn't crashed.
 - A solver gets no standard input, since that couldn't be replayed. Its descriptor 3 is its lock, which it may close but mustn't unlock.
 - `send` and `save` take only a regular file, because a pipe looks complete even if its writer died.

@@ -104,6 +104,12 @@ pub data Launch { attempt: Attempt, from: Mark, checkpoint: Path? }
 pub fn Group.start(self, solver: Size) -> Launch {
   (attempt, from, folder, saved) = @take_turn((edit ledger) => {
     mark = ledger.position(solver).mark
+
+    // Only this solver's own supervisor starts or finishes it, and that has seen it waiting.
+    if mark is :unsaved | :end {
+      fail error.other("{@ledger_file().display()} was changed by something else")
+    }
+
     file = if mark is :checkpoint(number) {
       some(io.open(@checkpoint_file(ledger, solver, number)))
     } else {
@@ -112,7 +118,7 @@ pub fn Group.start(self, solver: Size) -> Launch {
 
     started = ledger.start(solver)
     io.make_folders(@attempt_folder(ledger, started), durable: false)
-    @write(ledger)
+    @write_and_sweep(edit ledger)  // The last attempt's folder is free now.
     (started, mark, @attempt_folder(ledger, started), file)
   })
 

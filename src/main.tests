@@ -16,6 +16,7 @@ fn with_bridge(scene: fn()) {
     Exec.register("idle", Script { steps: [:sleep(24h)] })
     Exec.register("brief", Script { steps: [:sleep(10s)] })
     Exec.register("broken", Script { steps: [:sleep(10s)], code: 9 })
+    Exec.register("stubborn", Script { steps: [:sleep(24h)], ignores_signals: true })
     scene()
   })
 }
@@ -381,5 +382,37 @@ test "a folder that its abandoned attempt is still filling is left quietly for t
     expect recovery.stderr() == "together: deck goes back to the beginning: it crashed\n"
     expect run_command("recover bridge").stderr == ""
     expect not main_host().edit_disk(disk => disk.is_folder("bridge/attempts/deck.1"))
+  })
+}
+
+test "a solver that's rolled back keeps its copy of the checkpoint until it has stopped" {
+  with_bridge(() => {
+    (deck, first_cable) = (start_solver("deck"), start_solver("cable"))
+    save("cable", "taut")
+    kill_solver(first_cable)
+    cable = start_solver("cable", "stubborn")
+    send("deck", "cable", "load")
+    expect next("cable", "deck", 2) == "load"
+
+    kill_solver(deck)
+    expect becomes_true(1s, () => cable.stderr().ends_with("cable is being stopped\n"))
+    expect read_file("bridge/attempts/cable.2/checkpoint") == "taut"
+    expect becomes_true(6s, () => cable.stderr().ends_with("attempt 3 from checkpoint 1\n"))
+    expect not is_kept("attempts/cable.2/checkpoint")
+  })
+}
+
+test "a supervisor reports a ledger that someone has swapped for an older one" {
+  with_bridge(() => {
+    (deck, cable) = (start_solver("deck"), start_solver("cable", "stubborn"))
+    older = read_file("bridge/ledger.json") else panic("the group has a ledger")
+    send("deck", "cable", "load")
+    expect next("cable", "deck") == "load"
+    kill_solver(deck)
+    expect becomes_true(1s, () => cable.stderr().ends_with("cable is being stopped\n"))
+
+    write_file("bridge/ledger.json", older)
+    expect cable.wait_for_exit(10s) == 1
+    expect cable.stderr().ends_with("\"bridge/ledger.json\" was changed by something else\n")
   })
 }

@@ -68,17 +68,25 @@ fn Supervisor.watch(self, child: exec.Child, attempt: Attempt) -> exec.StopResul
   if ending is :timed_out or tasks.is_canceled() { none } else { ending }
 }
 
-fn Supervisor.run_attempt(self, launch: Launch) -> Outcome {
+// Returns how the solver's program ended, or none if it was stopped.
+fn Supervisor.run_program(self, launch: Launch) -> exec.StopResult? {
   attempt = launch.attempt
+  _folder = @group.unless_over(attempt, () => @group.hold_folder(attempt))
   child = @group.unless_over(attempt, () => @start_program(launch))
   @say("starts attempt {attempt.number} from {report.place(launch.from)}")
 
-  ending = @watch(child, attempt) else {
+  ending = @watch(child, attempt)
+  if ending is none {
     @say("is being stopped")
     _ = exec.stop(child, :term, grace)
-    return :stopped
   }
 
+  ending
+}
+
+fn Supervisor.run_attempt(self, launch: Launch) -> Outcome {
+  attempt = launch.attempt
+  ending = @run_program(launch) else return :stopped
   match ending {
     :exited(0) => {
       @group.finish(attempt)

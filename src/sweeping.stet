@@ -26,17 +26,35 @@ fn Group.sweep(self, ledger: Ledger) {
   }
 
   messages = Set.of(ledger.needed_messages().map(message => message_name(ledger, message)))
-  keep_only("{@top}/checkpoints", checkpoints)
-  keep_only("{@top}/messages", messages)
-  keep_only("{@top}/attempts", attempts)
+  for path in unneeded("{@top}/checkpoints", checkpoints) + unneeded("{@top}/messages", messages) {
+    io.remove_tree(path, durable: false)
+  }
+
+  for path in unneeded("{@top}/attempts", attempts) { remove_unless_in_use(path) }
 }
 
-fn keep_only(folder: Path, needed: Set<Text>) {
+fn unneeded(folder: Path, needed: Set<Text>) -> List<Path> {
+  var paths = List<Path>()
   for name in io.list_names(folder) {
-    if needed.has(name) { continue }
-
-    // An attempt that hasn't been stopped yet may add a file to its folder meanwhile. Nothing in
-    // there counts, and the next sweep removes it.
-    io.remove_tree("{folder}/{name}", durable: false) catch io.Error { reason: :not_empty, .. } {}
+    if not needed.has(name) { paths.push("{folder}/{name}") }
   }
+
+  paths
+}
+
+// A solver runs on for a moment after it's rolled back, and may still be reading its checkpoint.
+// While this lock is held, sweeps leave the attempt's folder alone.
+pub fn Group.hold_folder(self, attempt: Attempt) -> io.Lock {
+  io.lock("{@attempt_folder(@read(), attempt)}/")
+}
+
+// Nothing in an abandoned attempt's folder counts, and a later sweep removes what this leaves.
+fn remove_unless_in_use(path: Path) {
+  _lock: io.Lock? = some(io.lock("{path}/", 0s)) catch e {
+    if e.reason is :busy { return }
+    none  // What can't be locked, such as a stray file, is nobody's folder.
+  }
+
+  // A command that doesn't know of the rollback yet may add a file meanwhile.
+  io.remove_tree(path, durable: false) catch io.Error { reason: :not_empty, .. } {}
 }

@@ -54,6 +54,10 @@ expect_text log 'deck starts attempt 2 from checkpoint 3'
 expect_text log 'cable starts attempt 2 from checkpoint 4'
 expect_text log 'wind starts attempt 2 from checkpoint 2'
 
+# It says nothing but what a sound recovery should, and leaves no file behind.
+if grep -vxEf "$(dirname "$0")/news.patterns" log; then exit 1; fi
+rmdir bridge/attempts bridge/checkpoints bridge/messages
+
 # Large and empty files come through unchanged, from any working folder. A pipe is refused.
 together init files writer reader
 mkdir elsewhere
