@@ -42,6 +42,15 @@ pub type Ledger { pub readonly solvers: List<Solver>, pub readonly timelines: Li
     every sent in solver.attempts { sent.size == @solvers.size }
   }
 
+  claim every solver, timeline in @timelines {
+    has_numbers_up_to(timeline, @solvers[solver].checkpoints_saved)
+  }
+
+  claim every timeline in @timelines { has_end_counted(timeline) }
+  claim every solver, timeline in @timelines {
+    has_attempts_recorded(timeline[timeline.size - 1], @solvers[solver].attempts)
+  }
+
   // The record of attempts only grows, so what was abandoned stays abandoned.
   claim every method {
     @solvers.size == (old self).solvers.size and every solver, was in (old self).solvers {
@@ -66,6 +75,39 @@ spec fn has_marks_in_order(timeline: [Point]) -> Bool {
   timeline.size > 0
     and timeline[0].mark is not :unsaved
     and every at in 0..timeline.size - 1 { timeline[at].mark is :beginning | :checkpoint(_) }
+}
+
+// No checkpoint has a number that's still to be given out.
+spec fn has_numbers_up_to(timeline: [Point], highest: Size) -> Bool {
+  every point in timeline {
+    if point.mark is :checkpoint(number) { number <= highest }
+  }
+}
+
+// A solver's end counts as more than it had sent at any point before.
+spec fn has_end_counted(timeline: [Point]) -> Bool {
+  end = timeline.last() else return true
+  if end.mark is :end {
+    every at in 0..timeline.size - 1 { is_below(timeline[at].sent, end.sent) }
+  }
+}
+
+spec fn is_below(counts: [Size], limits: [Size]) -> Bool {
+  counts.size == limits.size and every peer in 0..counts.size { counts[peer] < limits[peer] }
+}
+
+// Nothing was sent before the first attempt, and a running solver's is the last in the record.
+spec fn has_attempts_recorded(position: Point, attempts: [List<Size>]) -> Bool {
+  if attempts.is_empty() {
+    return position.mark is not :unsaved and every count in position.sent { count == 0 }
+  }
+
+  began = attempts[attempts.size - 1]
+  (every count in attempts[0] { count == 0 })
+    and if position.mark is :unsaved {
+      began.size == position.sent.size
+        and every peer in 0..began.size { began[peer] <= position.sent[peer] }
+    }
 }
 
 pub fn Ledger.new(names: [Name]) -> Ledger {

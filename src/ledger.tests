@@ -130,3 +130,20 @@ test "checkpoints don't pile up while a chain of rollbacks could reach the begin
   expect ledger.marks(deck) == [:beginning, :checkpoint(50), :unsaved]
   expect ledger.marks(cable) == [:beginning, :unsaved]
 }
+
+test "a saved ledger is refused if its checkpoints, attempts or ends don't add up" {
+  var ledger = bridge()
+  _ = ledger.save(first(deck))
+  ledger.finish(first(wind))
+  saved = json.encode(ledger)
+  expect json.try_decode<Ledger>(saved) == ledger
+
+  (right, wrong) = each(
+    (`"checkpoints_saved":1`, `"checkpoints_saved":0`),
+    (`"attempts":[[0,0,0]]`, `"attempts":[]`),
+    (`"attempts":[[0,0,0]]`, `"attempts":[[0,0,0],[0,2,0]]`),
+    (`"sent":[1,1,1]`, `"sent":[1,0,1]`),
+  )
+
+  expect json.try_decode<Ledger>(saved.replace(right, wrong)) is none
+}
