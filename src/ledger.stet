@@ -149,6 +149,25 @@ pub fn Ledger.is_current(self, attempt: Attempt) -> Bool {
   @is_running(attempt.solver) and attempt.number == @solvers[attempt.solver].attempts.size
 }
 
+// All of a solver's points but the one where it is now.
+spec fn Ledger.past(self, solver: Size) -> [Point] {
+  @timelines[solver][..@timelines[solver].size - 1]
+}
+
+// Every other solver has the points that it had in `was`.
+spec fn Ledger.has_moved_only(self, was: Ledger, solver: Size) -> Bool {
+  @timelines.size == was.timelines.size and every other in 0..@timelines.size {
+    if other != solver { @timelines[other] == was.timelines[other] }
+  }
+}
+
+// The count for this peer has changed to `count`, and the others are as they were.
+spec fn has_one_change(counts: [Size], was: [Size], peer: Size, count: Int) -> Bool {
+  counts.size == was.size and every other in 0..counts.size {
+    counts[other] == if other == peer { count } else { Int(was[other]) }
+  }
+}
+
 // Begins a new attempt from the point where the solver is waiting.
 pub fn Ledger.start(edit self, solver: Size) -> Attempt {
   require solver < @solvers.size, not @is_running(solver), not @has_finished(solver)
@@ -156,6 +175,11 @@ pub fn Ledger.start(edit self, solver: Size) -> Attempt {
   claim @solvers[solver].attempts == (old self).solvers[solver].attempts + [@position(solver).sent]
   claim @position(solver) == Point { ..(old self).position(solver), mark: :unsaved }
   claim result.number == (old self).solvers[solver].attempts.size + 1
+  claim @has_moved_only(old self, solver) and @past(solver) == (old self).timelines[solver]
+  claim every other, was in old @solvers {
+    @solvers[other]
+      == if other == solver { Solver { ..was, attempts: @solvers[other].attempts } } else { was }
+  }
 
   point = Point { ..@position(solver), mark: :unsaved }
   @solvers[solver].attempts.push(point.sent)
@@ -174,6 +198,15 @@ pub fn Ledger.send(edit self, attempt: Attempt, receiver: Size) -> Message {
       and result.number == (old self).position(attempt.solver).sent[receiver] + 1
       and result.number == @position(attempt.solver).sent[receiver]
       and result.number == @position(attempt.solver).messages_to(receiver)
+  }
+
+  // That one count is all that changes.
+  spec was = (old self).position(attempt.solver)
+  claim identical(@solvers, old @solvers) and @has_moved_only(old self, attempt.solver)
+  claim @past(attempt.solver) == (old self).past(attempt.solver)
+  claim @position(attempt.solver) == Point { ..was, sent: @position(attempt.solver).sent }
+  claim if succeeds {
+    has_one_change(@position(attempt.solver).sent, was.sent, receiver, result.number)
   }
 
   if not @is_current(attempt) { fail AttemptIsOver {} }
@@ -229,6 +262,27 @@ pub fn Ledger.receive(edit self, attempt: Attempt, sender: Size) -> Delivery? {
       and not (old self).is_abandoned(message)
   }
 
+  // A sender's end is reported once it has finished and nothing more is owed, and not before.
+  claim if succeeds {
+    (result is some(:end_of_messages)) == ((old self).has_finished(sender) and not is_owed)
+  }
+
+  // Seeing the end counts for more than all of the sender's messages, so it can be taken back.
+  claim if succeeds and result is some(:end_of_messages) {
+    @position(attempt.solver).received[sender] == @position(sender).messages_to(attempt.solver) + 1
+  }
+
+  // The count for this sender is all that changes.
+  spec was = (old self).position(attempt.solver)
+  claim identical(@solvers, old @solvers) and @has_moved_only(old self, attempt.solver)
+  claim @past(attempt.solver) == (old self).past(attempt.solver)
+  claim @position(attempt.solver) == Point { ..was, received: @position(attempt.solver).received }
+  claim every other in 0..@solvers.size {
+    if other != sender {
+      @position(attempt.solver).received[other] == was.received[other]
+    }
+  }
+
   if not @is_current(attempt) { fail AttemptIsOver {} }
   receiver = attempt.solver
   delivery = try @next_delivery(sender, receiver)
@@ -247,6 +301,30 @@ pub fn Ledger.save(edit self, attempt: Attempt) -> Size {
   require attempt.solver < @solvers.size
   claim succeeds == (old self).is_current(attempt)
   claim if fails { identical(self, old self) }
+
+  // The checkpoint has the solver's present counts, and no other point or count changes.
+  spec was = (old self).position(attempt.solver)
+  claim @has_moved_only(old self, attempt.solver) and @position(attempt.solver) == was
+  claim if succeeds {
+    @past(attempt.solver)
+      == (old self).past(attempt.solver) + [Point { ..was, mark: :checkpoint(result) }]
+  }
+
+  // Its number is new, so its file can't replace another checkpoint's.
+  claim if succeeds {
+    result == (old @solvers)[attempt.solver].checkpoints_saved + 1
+      and result == @solvers[attempt.solver].checkpoints_saved
+      and every point in (old @timelines)[attempt.solver] { point.mark != :checkpoint(result) }
+  }
+
+  claim every other, record in old @solvers {
+    @solvers[other]
+      == if other == attempt.solver {
+        Solver { ..record, checkpoints_saved: @solvers[other].checkpoints_saved }
+      } else {
+        record
+      }
+  }
 
   if not @is_current(attempt) { fail AttemptIsOver {} }
   solver = attempt.solver
@@ -270,6 +348,10 @@ pub fn Ledger.finish(edit self, attempt: Attempt) {
     @position(attempt.solver).messages_to(peer)
       == (old self).position(attempt.solver).messages_to(peer)
   }
+
+  claim identical(@solvers, old @solvers) and @has_moved_only(old self, attempt.solver)
+  claim @past(attempt.solver) == (old self).past(attempt.solver)
+  claim @position(attempt.solver).received == (old self).position(attempt.solver).received
 
   if not @is_current(attempt) { fail AttemptIsOver {} }
   position = @position(attempt.solver)
