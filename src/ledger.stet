@@ -51,6 +51,18 @@ pub type Ledger { pub readonly solvers: List<Solver>, pub readonly timelines: Li
     has_attempts_recorded(timeline[timeline.size - 1], @solvers[solver].attempts)
   }
 
+  // Once an attempt is over, no message of its own ever comes to stand, or to stand again.
+  claim every method {
+    every message: Message {
+      if @stands(message) and not (old self).stands(message) {
+        (old self).is_current(Attempt { solver: message.sender, number: message.attempt })
+      }
+    }
+  }
+
+  // Only a recovery takes a message back, and only `send` adds one.
+  claim every method except [send, recover] { @has_same_messages(old self) }
+
   // The record of attempts only grows, so what was abandoned stays abandoned.
   claim every method {
     @solvers.size == (old self).solvers.size and every solver, was in (old self).solvers {
@@ -200,6 +212,13 @@ pub fn Ledger.send(edit self, attempt: Attempt, receiver: Size) -> Message {
       and result.number == @position(attempt.solver).messages_to(receiver)
   }
 
+  // The message is a new one, and every other stands as it did.
+  claim if succeeds {
+    not (old self).stands(result) and every message: Message {
+      @stands(message) == (message == result or (old self).stands(message))
+    }
+  }
+
   // That one count is all that changes.
   spec was = (old self).position(attempt.solver)
   claim identical(@solvers, old @solvers) and @has_moved_only(old self, attempt.solver)
@@ -220,6 +239,16 @@ pub fn Ledger.send(edit self, attempt: Attempt, receiver: Size) -> Message {
 // Returns the message of this number that still stands. Each attempt replaces whatever the earlier
 // ones sent after the point where it began.
 fn Ledger.message(self, sender: Size, receiver: Size, number: Size) -> Message {
+  require sender < @solvers.size, receiver < @solvers.size
+  require 1 <= number <= @position(sender).messages_to(receiver)
+  claim never panics
+  claim result.sender == sender and result.receiver == receiver and result.number == number
+
+  // No other attempt's message of this number stands.
+  claim every attempt: Size {
+    @stands(Message { sender, receiver, number, attempt }) == (attempt == result.attempt)
+  }
+
   attempts = @solvers[sender].attempts
   index = attempts.find_last_where(sent => sent[receiver] < number)
     else panic("a solver's first attempt begins with nothing sent")
@@ -233,6 +262,21 @@ spec fn Ledger.is_abandoned(self, message: Message) -> Bool {
     or any later in message.attempt..attempts.size {
       attempts[later][message.receiver] < message.number
     }
+}
+
+// The message was sent by the attempt that it names, which began before it and had sent it by the
+// time that it ended, and the sender hasn't gone back on it since.
+spec fn Ledger.stands(self, message: Message) -> Bool {
+  if message.sender >= @solvers.size or message.receiver >= @solvers.size { return false }
+  attempts = @solvers[message.sender].attempts
+  1 <= message.attempt <= attempts.size
+    and attempts[message.attempt - 1][message.receiver] < message.number
+    and message.number <= @position(message.sender).messages_to(message.receiver)
+    and not @is_abandoned(message)
+}
+
+spec fn Ledger.has_same_messages(self, was: Ledger) -> Bool {
+  every message: Message { @stands(message) == was.stands(message) }
 }
 
 // What the receiver would get if it asked now, or none if it would have to wait.
@@ -259,7 +303,7 @@ pub fn Ledger.receive(edit self, attempt: Attempt, sender: Size) -> Delivery? {
       and message.receiver == attempt.solver
       and message.number == had + 1
       and message.number == @position(attempt.solver).received[sender]
-      and not (old self).is_abandoned(message)
+      and (old self).stands(message)
   }
 
   // A sender's end is reported once it has finished and nothing more is owed, and not before.
