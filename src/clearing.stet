@@ -44,6 +44,13 @@ proof fn single_crashes_suffice(
   require is_restart_line(timelines, restart, crashed)
   claim every solver in 0..timelines.size { is_on_any(lines, solver, restart[solver]) }
 
+  // That one crash sends nobody else further back than all of them do.
+  claim every solver in 0..timelines.size {
+    any points in lines {
+      line.is_within(restart, points) and points[solver] == restart[solver]
+    }
+  }
+
   count = timelines.size
   worst =
     range_list(0, count).map(solver => lines[worst_crash(lines, crashed, solver, count)][solver])
@@ -109,10 +116,93 @@ pub fn Ledger.clear_unneeded(edit self) {
 
 // The messages that are owed now, or would be after some crash.
 pub fn Ledger.needed_messages(self) -> Set<Message> {
-  spans = Set.of(@possible_lines().flat_map(points => @owed_on(points)))
+  // Whichever solvers crash now, every message that would then be owed is kept.
+  claim every crashed: List<Size>, restart: Line, message: Message {
+    if is_restart_line(@timelines, restart, crashed) and @is_owed(message, restart) {
+      result.has(message)
+    }
+  }
+
+  // No other is.
+  claim every message in result {
+    any crashed: Size, restart: Line {
+      is_restart_line(@timelines, restart, [crashed]) and @is_owed(message, restart)
+    }
+  }
+
+  lines = @possible_lines()
+  prove every crashed: List<Size>, restart: Line, message: Message {
+    if is_restart_line(@timelines, restart, crashed) and @is_owed(message, restart) {
+      any points in lines { @is_owed(message, points) }
+    }
+  } by {
+    single_crashes_suffice(@timelines, lines, crashed, restart)
+  }
+
+  @messages_owed_on(lines)
+}
+
+// The message stands, and at these points it has been sent and not received.
+spec fn Ledger.is_owed(self, message: Message, points: [Size]) -> Bool {
+  (sender, receiver) = (message.sender, message.receiver)
+  line.is_line(@timelines, points)
+    and @stands(message)
+    and @timelines[receiver][points[receiver]].received[sender] < message.number
+    and message.number <= @timelines[sender][points[sender]].messages_to(receiver)
+}
+
+fn Ledger.messages_owed_on(self, lines: [Line]) -> Set<Message> {
+  proved require every points in lines { line.is_line(@timelines, points) }
+  claim every message: Message {
+    result.has(message) == any points in lines { @is_owed(message, points) }
+  }
+
+  var spans = Set<Span>()
+  for at, points in lines {
+    invariant every span: Span {
+      spans.has(span) == any done in 0..at { is_backlog(@timelines, lines[done], span) }
+    }
+
+    spans.extend(@owed_on(points))
+  }
+
+  prove every points in lines {
+    every message: Message {
+      if @is_owed(message, points) {
+        (sender, receiver) = (message.sender, message.receiver)
+        first = @timelines[receiver][points[receiver]].received[sender] + 1
+        last = @timelines[sender][points[sender]].messages_to(receiver)
+        is_backlog(@timelines, points, Span { sender, receiver, first, last })
+      }
+    }
+  }
+
+  @messages_in(spans)
+}
+
+spec fn Span.covers(self, message: Message) -> Bool {
+  message.sender == @sender and message.receiver == @receiver and @first <= message.number <= @last
+}
+
+fn Ledger.messages_in(self, spans: Set<Span>) -> Set<Message> {
+  claim every message: Message {
+    result.has(message) == (@stands(message) and any span in spans { span.covers(message) })
+  }
+
   var messages = Set<Message>()
   for span in spans {
-    for number in span.first..=span.last {
+    invariant every message: Message {
+      is_done = any other in spans { not _rest.has(other) and other.covers(message) }
+      messages.has(message) == (@stands(message) and is_done)
+    }
+
+    spec before = messages
+    for number in span.first..span.last + 1 {
+      invariant every message: Message {
+        is_added = @stands(message) and span.covers(message) and message.number < number
+        messages.has(message) == (before.has(message) or is_added)
+      }
+
       messages.add(@message(span.sender, span.receiver, number))
     }
   }

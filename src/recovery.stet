@@ -96,11 +96,35 @@ fn Ledger.obstacle(self, points: [Size], solver: Size) -> Cause? {
   none
 }
 
+// Whether a span has just the messages that its sender has sent and its receiver hasn't received.
+spec fn is_backlog(timelines: [Timeline], points: [Size], span: Span) -> Bool {
+  (sender, receiver) = (span.sender, span.receiver)
+  line.is_well_formed(timelines)
+    and line.is_line(timelines, points)
+    and sender < points.size
+    and receiver < points.size
+    and span.first == timelines[receiver][points[receiver]].received[sender] + 1
+    and span.last == timelines[sender][points[sender]].messages_to(receiver)
+    and span.first <= span.last
+}
+
 // The messages that have been sent and not received, at these points.
 fn Ledger.owed_on(self, points: [Size]) -> List<Span> {
+  proved require line.is_line(@timelines, points)
+  claim every span: Span { result.has(span) == is_backlog(@timelines, points, span) }
+
   var spans = List<Span>()
   for sender in 0..points.size {
+    invariant every span: Span {
+      spans.has(span) == (is_backlog(@timelines, points, span) and span.sender < sender)
+    }
+
     for receiver in 0..points.size {
+      invariant every span: Span {
+        is_done = span.sender < sender or (span.sender == sender and span.receiver < receiver)
+        spans.has(span) == (is_backlog(@timelines, points, span) and is_done)
+      }
+
       first = @timelines[receiver][points[receiver]].received[sender] + 1
       last = @timelines[sender][points[sender]].messages_to(receiver)
       if first <= last { spans.push(Span { sender, receiver, first, last }) }
