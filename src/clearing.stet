@@ -19,49 +19,40 @@ fn Ledger.possible_lines(self) -> List<Line> {
   List.filled_by(@timelines.size + 1, crashed => @restart_line([crashed]))
 }
 
-// Which of the first `count` solvers' crashes sends this solver furthest back.
-spec fn worst_crash(lines: [Line], crashed: [Size], solver: Int, count: Int) -> Int {
-  require 0 <= count < lines.size, every points in lines { 0 <= solver < points.size }
-  claim result == lines.size - 1 or (0 <= result < count and crashed.has(result))
-  claim every other in 0..count {
-    if crashed.has(other) { lines[result][solver] <= lines[other][solver] }
-  }
-
-  if count == 0 { return lines.size - 1 }
-  worst = worst_crash(lines, crashed, solver, count - 1)
-  is_worse = crashed.has(count - 1) and lines[count - 1][solver] < lines[worst][solver]
-  if is_worse { count - 1 } else { worst }
-}
-
-proof fn single_crashes_suffice(
-  timelines: [Timeline],
-  lines: [Line],
-  crashed: [Size],
-  restart: Line,
-) {
-  require has_each_crash(timelines, lines)
-  require every solver in 0..timelines.size { has_marks_in_order(timelines[solver]) }
-  require is_restart_line(timelines, restart, crashed)
-  claim every solver in 0..timelines.size { is_on_any(lines, solver, restart[solver]) }
-
-  // That one crash sends nobody else further back than all of them do.
-  claim every solver in 0..timelines.size {
-    any points in lines {
-      line.is_within(restart, points) and points[solver] == restart[solver]
-    }
-  }
-
-  count = timelines.size
-  worst =
-    range_list(0, count).map(solver => lines[worst_crash(lines, crashed, solver, count)][solver])
-  prove line.fits(timelines, worst)
-  prove survives(timelines, worst, crashed)
-  prove line.is_within(worst, restart)
-  prove line.is_within(restart, worst)
-}
-
 spec fn is_on_any(lines: [Line], solver: Int, at: Int) -> Bool {
   any points in lines { points.get(solver) == at }
+}
+
+// `kept` has the index in `whole` of each point of `fewer`, and they're in the same order.
+spec fn is_selection(fewer: [Point], whole: [Point], kept: [Size]) -> Bool {
+  fewer.size == kept.size and every at in 0..kept.size {
+    kept[at] < whole.size
+      and fewer[at] == whole[kept[at]]
+      and every earlier in 0..at { kept[earlier] < kept[at] }
+  }
+}
+
+spec fn has_same_points(these: [Timeline], here: [Size], those: [Timeline], there: [Size]) -> Bool {
+  these.size == those.size
+    and line.is_line(these, here)
+    and line.is_line(those, there)
+    and every solver in 0..these.size {
+      these[solver][here[solver]] == those[solver][there[solver]]
+    }
+}
+
+// The indexes of one solver's points that are on any of the lines.
+fn Ledger.indexes_on(self, lines: [Line], solver: Size) -> List<Size> {
+  proved require has_each_crash(@timelines, lines), solver < @timelines.size
+  claim every points in lines { result.has(points[solver]) }
+  claim every at in result { is_on_any(lines, solver, at) }
+  claim every later in 0..result.size {
+    every earlier in 0..later { result[earlier] < result[later] }
+  }
+
+  indexes = List.filled_by(@timelines[solver].size, at => Size(at))
+  prove every points in lines { indexes[points[solver]] == points[solver] }
+  indexes.filter(at => lines.any(points => points[solver] == at))
 }
 
 // The points of one solver that are on any of the lines.
@@ -71,18 +62,10 @@ fn Ledger.points_on(self, lines: [Line], solver: Size) -> Timeline {
   claim result[result.size - 1] == @position(solver)
   claim every points in lines { result.has(@timelines[solver][points[solver]]) }
   claim any points in lines { result[0] == @timelines[solver][points[solver]] }
+  claim is_selection(result, @timelines[solver], @indexes_on(lines, solver))
 
   timeline = @timelines[solver]
-  indexes = List.filled_by(timeline.size, at => Size(at))
-  kept = indexes.filter(at => lines.any(points => points[solver] == at))
-  prove every points in lines {
-    indexes[points[solver]] == points[solver] and kept.has(points[solver])
-  }
-
-  prove every later in 0..kept.size {
-    every earlier in 0..later { kept[earlier] < kept[later] }
-  }
-
+  kept = @indexes_on(lines, solver)
   spec present = @timelines.map(points => Size(points.size - 1))
   prove line.fits(@timelines, present) and survives(@timelines, present, [@timelines.size])
   prove lines[@timelines.size][solver] == timeline.size - 1
@@ -102,7 +85,18 @@ pub fn Ledger.clear_unneeded(edit self) {
     }
   }
 
+  // And that's where each still goes.
+  claim every crashed: List<Size>, restart: Line {
+    if is_restart_line(before, restart, crashed) {
+      any same: Line {
+        is_restart_line(@timelines, same, crashed)
+          and has_same_points(@timelines, same, before, restart)
+      }
+    }
+  }
+
   lines = @possible_lines()
+  spec kept = range_list(0, before.size).map(solver => @indexes_on(lines, solver))
   prove every crashed: List<Size>, restart: Line {
     if is_restart_line(before, restart, crashed) {
       every solver in 0..before.size { is_on_any(lines, solver, restart[solver]) }
@@ -112,6 +106,27 @@ pub fn Ledger.clear_unneeded(edit self) {
   }
 
   @timelines = List.filled_by(@timelines.size, solver => @points_on(lines, solver))
+
+  // A sender's oldest point is on some line, and there it fits a point that the receiver keeps.
+  prove every receiver in 0..before.size {
+    every sender in 0..before.size {
+      @timelines[receiver][0].received[sender] <= @timelines[sender][0].sent[receiver]
+    }
+  } by {
+    prove every points in lines { kept[receiver][0] <= points[receiver] }
+    prove is_on_any(lines, sender, kept[sender][0])
+  }
+
+  prove every crashed: List<Size>, restart: Line {
+    if is_restart_line(before, restart, crashed) {
+      any same: Line {
+        is_restart_line(@timelines, same, crashed)
+          and has_same_points(@timelines, same, before, restart)
+      }
+    }
+  } by {
+    selection_keeps_restart(before, @timelines, kept, crashed, restart)
+  }
 }
 
 // The messages that are owed now, or would be after some crash.
