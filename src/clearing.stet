@@ -41,6 +41,17 @@ spec fn has_same_points(these: [Timeline], here: [Size], those: [Timeline], ther
     }
 }
 
+// Each set of crashes leads to the same points in `fewer` as it does in `whole`.
+spec fn has_same_restarts(fewer: [Timeline], whole: [Timeline]) -> Bool {
+  every crashed: List<Size>, restart: Line {
+    if is_restart_line(whole, restart, crashed) {
+      any same: Line {
+        is_restart_line(fewer, same, crashed) and has_same_points(fewer, same, whole, restart)
+      }
+    }
+  }
+}
+
 // The indexes of one solver's points that are on any of the lines.
 fn Ledger.indexes_on(self, lines: [Line], solver: Size) -> List<Size> {
   proved require has_each_crash(@timelines, lines), solver < @timelines.size
@@ -86,47 +97,16 @@ pub fn Ledger.clear_unneeded(edit self) {
   }
 
   // And that's where each still goes.
-  claim every crashed: List<Size>, restart: Line {
-    if is_restart_line(before, restart, crashed) {
-      any same: Line {
-        is_restart_line(@timelines, same, crashed)
-          and has_same_points(@timelines, same, before, restart)
-      }
-    }
-  }
+  claim has_same_restarts(@timelines, before)
 
   lines = @possible_lines()
   spec kept = range_list(0, before.size).map(solver => @indexes_on(lines, solver))
-  prove every crashed: List<Size>, restart: Line {
-    if is_restart_line(before, restart, crashed) {
-      every solver in 0..before.size { is_on_any(lines, solver, restart[solver]) }
-    }
-  } by {
-    single_crashes_suffice(before, lines, crashed, restart)
-  }
-
+  spec worst = @restart_line(@everyone())
+  spec everyone = @everyone()
   @timelines = List.filled_by(@timelines.size, solver => @points_on(lines, solver))
-
-  // A sender's oldest point is on some line, and there it fits a point that the receiver keeps.
-  prove every receiver in 0..before.size {
-    every sender in 0..before.size {
-      @timelines[receiver][0].received[sender] <= @timelines[sender][0].sent[receiver]
-    }
-  } by {
-    prove every points in lines { kept[receiver][0] <= points[receiver] }
-    prove is_on_any(lines, sender, kept[sender][0])
-  }
-
-  prove every crashed: List<Size>, restart: Line {
-    if is_restart_line(before, restart, crashed) {
-      any same: Line {
-        is_restart_line(@timelines, same, crashed)
-          and has_same_points(@timelines, same, before, restart)
-      }
-    }
-  } by {
-    selection_keeps_restart(before, @timelines, kept, crashed, restart)
-  }
+  proof oldest_kept_fit(before, @timelines, lines, kept)
+  proof clearing_keeps_restarts(before, @timelines, lines, kept)
+  proof same_restarts_settle_alike(before, @timelines, everyone, worst)
 }
 
 // The messages that are owed now, or would be after some crash.

@@ -63,6 +63,13 @@ pub type Ledger { pub readonly solvers: List<Solver>, pub readonly timelines: Li
   // Only a recovery takes a message back, and only `send` adds one.
   claim every method except [send, recover] { @has_same_messages(old self) }
 
+  // A solver that's done stays done, whatever happens next, so its supervisor can go.
+  claim every method {
+    every solver in 0..@solvers.size {
+      if is_settled(old @timelines, solver) { is_settled(@timelines, solver) }
+    }
+  }
+
   // The record of attempts only grows, so what was abandoned stays abandoned.
   claim every method {
     @solvers.size == (old self).solvers.size and every solver, was in (old self).solvers {

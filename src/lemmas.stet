@@ -76,3 +76,100 @@ proof fn selection_keeps_restart(
 
   prove is_restart_line(fewer, same, crashed)
 }
+
+// `fewer` has just the points of `whole` that are on the line of some solver's crash.
+spec fn is_cleared(
+  whole: [Timeline],
+  fewer: [Timeline],
+  lines: [Line],
+  kept: [List<Size>],
+) -> Bool {
+  has_each_crash(whole, lines)
+    and line.is_well_formed(fewer)
+    and fewer.size == whole.size
+    and kept.size == whole.size
+    and every solver in 0..whole.size {
+      is_selection(fewer[solver], whole[solver], kept[solver])
+        and (every points in lines { kept[solver].has(points[solver]) })
+        and every at in kept[solver] { is_on_any(lines, solver, at) }
+    }
+}
+
+proof fn oldest_kept_fit(whole: [Timeline], fewer: [Timeline], lines: [Line], kept: [List<Size>]) {
+  require is_cleared(whole, fewer, lines, kept)
+  claim line.oldest_fit(fewer)
+
+  // A sender's oldest point is on some line, and there it fits a point that the receiver keeps.
+  prove every receiver in 0..whole.size {
+    every sender in 0..whole.size {
+      fewer[receiver][0].received[sender] <= fewer[sender][0].sent[receiver]
+    }
+  } by {
+    prove every points in lines { kept[receiver][0] <= points[receiver] }
+    prove is_on_any(lines, sender, kept[sender][0])
+  }
+}
+
+proof fn clearing_keeps_restarts(
+  whole: [Timeline],
+  fewer: [Timeline],
+  lines: [Line],
+  kept: [List<Size>],
+) {
+  require is_cleared(whole, fewer, lines, kept)
+  require every solver in 0..whole.size { has_marks_in_order(whole[solver]) }
+  require lines.size <= Size.max_items(), every indexes in kept { indexes.size <= Size.max_items() }
+  claim has_same_restarts(fewer, whole)
+
+  prove every crashed: List<Size>, restart: Line {
+    if is_restart_line(whole, restart, crashed) {
+      any same: Line {
+        is_restart_line(fewer, same, crashed) and has_same_points(fewer, same, whole, restart)
+      }
+    }
+  } by {
+    single_crashes_suffice(whole, lines, crashed, restart)
+    selection_keeps_restart(whole, fewer, kept, crashed, restart)
+  }
+}
+
+// An end that outlasts everyone's crash is one that needs nobody's unsaved work.
+proof fn worst_crash_settles(timelines: [Timeline], everyone: [Size], worst: Line) {
+  require is_restart_line(timelines, worst, everyone)
+  require every solver in 0..timelines.size {
+    everyone.has(solver) and has_marks_in_order(timelines[solver])
+  }
+
+  claim every solver in 0..timelines.size {
+    is_settled(timelines, solver) == (timelines[solver][worst[solver]].mark is :end)
+  }
+
+  prove every solver in 0..timelines.size {
+    if timelines[solver][worst[solver]].mark is :end { is_end_saved(timelines, worst, solver) }
+  }
+}
+
+proof fn same_restarts_settle_alike(
+  whole: [Timeline],
+  fewer: [Timeline],
+  everyone: List<Size>,
+  worst: Line,
+) {
+  require has_same_restarts(fewer, whole), is_restart_line(whole, worst, everyone)
+  require every solver in 0..whole.size {
+    everyone.has(solver) and has_marks_in_order(whole[solver])
+  }
+
+  claim every solver in 0..whole.size {
+    if is_settled(whole, solver) { is_settled(fewer, solver) }
+  }
+
+  worst_crash_settles(whole, everyone, worst)
+  prove every same: Line {
+    if is_restart_line(fewer, same, everyone) and has_same_points(fewer, same, whole, worst) {
+      every solver in 0..whole.size {
+        if is_settled(whole, solver) { is_end_saved(fewer, same, solver) }
+      }
+    }
+  }
+}

@@ -137,8 +137,48 @@ fn Ledger.owed_on(self, points: [Size]) -> List<Span> {
 // The messages that are waiting to be received now.
 pub fn Ledger.owed(self) -> List<Span> { @owed_on(@restart_line([])) }
 
+// The solver's end is on a line that fits, and that needs nobody's unsaved work.
+spec fn is_end_saved(timelines: [Timeline], points: [Size], solver: Int) -> Bool {
+  line.fits(timelines, points)
+    and 0 <= solver < points.size
+    and timelines[solver][points[solver]].mark is :end
+    and every other in 0..points.size { timelines[other][points[other]].mark is not :unsaved }
+}
+
+spec fn is_settled(timelines: [Timeline], solver: Int) -> Bool {
+  any points: Line { is_end_saved(timelines, points, solver) }
+}
+
+fn Ledger.everyone(self) -> List<Size> {
+  claim every solver in 0..@solvers.size { result.has(solver) }
+
+  all = List.filled_by(@solvers.size, solver => Size(solver))
+  prove every solver in 0..@solvers.size { all[solver] == solver }
+  all
+}
+
 // Whether a solver has finished, and would stay finished even if all the others crashed.
 pub fn Ledger.is_done(self, solver: Size) -> Bool {
-  everyone = List.filled_by(@solvers.size, other => Size(other))
-  @timelines[solver][@restart_line(everyone)[solver]].mark is :end
+  require solver < @solvers.size
+  claim result == is_settled(@timelines, solver)
+  claim if result { @has_finished(solver) }
+
+  // It's true just if there's no set of crashes after which the solver would have to run again.
+  claim result == every crashed: List<Size>, restart: Line {
+    if is_restart_line(@timelines, restart, crashed) {
+      @timelines[solver][restart[solver]].mark is :end
+    }
+  }
+
+  // Nobody waits for good once all have finished.
+  claim if (every other in 0..@solvers.size { @has_finished(other) }) { result }
+
+  worst = @restart_line(@everyone())
+  proof worst_crash_settles(@timelines, @everyone(), worst)
+  spec present = @timelines.map(points => Size(points.size - 1))
+  prove if (every other in 0..@solvers.size { @has_finished(other) }) {
+    is_end_saved(@timelines, present, solver)
+  }
+
+  @timelines[solver][worst[solver]].mark is :end
 }
