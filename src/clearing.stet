@@ -98,6 +98,7 @@ pub fn Ledger.clear_unneeded(edit self) {
 
   // And that's where each still goes.
   claim has_same_restarts(@timelines, before)
+  claim every message: Message { @may_owe(message) == (old self).may_owe(message) }
 
   lines = @possible_lines()
   spec kept = range_list(0, before.size).map(solver => @indexes_on(lines, solver))
@@ -107,6 +108,7 @@ pub fn Ledger.clear_unneeded(edit self) {
   proof oldest_kept_fit(before, @timelines, lines, kept)
   proof clearing_keeps_restarts(before, @timelines, lines, kept)
   proof same_restarts_settle_alike(before, @timelines, everyone, worst)
+  proof same_restarts_need_alike(old self, self)
 }
 
 // The messages that are owed now, or would be after some crash.

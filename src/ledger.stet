@@ -3,7 +3,7 @@
 import json { Json }
 import ./line { Line, Mark, Point, Timeline }
 
-part recovery, clearing, lemmas
+part recovery, clearing, later, lemmas
 
 // Two names and two numbers have to fit in one file's name, with dots between them.
 pub type Name = Text where is_name(it), "has to be 1 to 100 letters, digits, - or _"
@@ -62,6 +62,9 @@ pub type Ledger { pub readonly solvers: List<Solver>, pub readonly timelines: Li
 
   // Only a recovery takes a message back, and only `send` adds one.
   claim every method except [send, recover] { @has_same_messages(old self) }
+
+  // A checkpoint or a message that no crash needs now never comes to be needed.
+  claim every method { @needs_nothing_more(old self) }
 
   // A solver that's done stays done, whatever happens next, so its supervisor can go.
   claim every method {
@@ -203,6 +206,7 @@ pub fn Ledger.start(edit self, solver: Size) -> Attempt {
   point = Point { ..@position(solver), mark: :unsaved }
   @solvers[solver].attempts.push(point.sent)
   @timelines[solver].push(point)
+  proof carrying_on_needs_nothing_more(old self, self)
   Attempt { solver, number: @solvers[solver].attempts.size }
 }
 
@@ -240,6 +244,7 @@ pub fn Ledger.send(edit self, attempt: Attempt, receiver: Size) -> Message {
   number = @position(sender).sent[receiver] + 1
   now = @timelines[sender].size - 1
   @timelines[sender][now].sent[receiver] = number
+  proof carrying_on_needs_nothing_more(old self, self)
   Message { sender, receiver, number, attempt: attempt.number }
 }
 
@@ -344,6 +349,7 @@ pub fn Ledger.receive(edit self, attempt: Attempt, sender: Size) -> Delivery? {
 
   now = @timelines[receiver].size - 1
   @timelines[receiver][now].received[sender] = received
+  proof carrying_on_needs_nothing_more(old self, self)
   delivery
 }
 
@@ -384,6 +390,7 @@ pub fn Ledger.save(edit self, attempt: Attempt) -> Size {
   now = @timelines[solver].size - 1
   @timelines[solver].insert(now, checkpoint)
   @solvers[solver].checkpoints_saved = number
+  proof carrying_on_needs_nothing_more(old self, self)
   number
 }
 
@@ -409,4 +416,5 @@ pub fn Ledger.finish(edit self, attempt: Attempt) {
   end = Point { ..position, mark: :end, sent: position.sent.map(count => Size(count + 1)) }
   now = @timelines[attempt.solver].size - 1
   @timelines[attempt.solver][now] = end
+  proof carrying_on_needs_nothing_more(old self, self)
 }

@@ -61,6 +61,7 @@ pub fn Ledger.recover(edit self, crashed: [Size]) {
   restart = @restart_line(crashed)
   @timelines =
     List.filled_by(restart.size, solver => copy @timelines[solver][..restart[solver] + 1])
+  proof recovering_needs_nothing_more(old self, self, crashed, restart)
 }
 
 // Describes what `recover` would do.
