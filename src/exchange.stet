@@ -53,6 +53,9 @@ pub fn Group.unless_over<T: Owned, E>(self, attempt: Attempt, work: fn() -> T fa
 pub fn Group.send(self, attempt: Attempt, receiver: Size, source: Path) {
   draft = @draft(attempt, source)
   @take_turn((edit ledger) => {
+    // The ledger never names a file that a power cut could take away.
+    claim before Group.write { io.rename(durable: true) returned _ }
+
     message = ledger.send(attempt, receiver)
     io.rename(draft, @message_file(ledger, message))
     @write(ledger)
@@ -62,6 +65,8 @@ pub fn Group.send(self, attempt: Attempt, receiver: Size, source: Path) {
 pub fn Group.save(self, attempt: Attempt, source: Path) {
   draft = @draft(attempt, source)
   @take_turn((edit ledger) => {
+    claim before Group.write { io.rename(durable: true) returned _ }
+
     number = ledger.save(attempt)
     io.rename(draft, @checkpoint_file(ledger, attempt.solver, number))
     @write_and_sweep(edit ledger)
@@ -87,6 +92,8 @@ pub fn Group.receive(self, attempt: Attempt, sender: Size, limit: Duration) -> A
 // ledger says.
 fn Group.receive_now(self, attempt: Attempt, sender: Size) -> Arrival {
   @take_turn((edit ledger) => {
+    claim if succeeds and result is not :nothing { Group.write returned _ }
+
     arrival: Arrival = match ledger.receive(attempt, sender) {
       some(:message(message)) => :message(io.open(@message_file(ledger, message)))
       some(:end_of_messages) => :end_of_messages

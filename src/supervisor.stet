@@ -38,6 +38,14 @@ fn Supervisor.say(self, news: Str) { Log.line("together: {@name} {unquoted_line(
 // A solver that has finished may have used others' unsaved work. So this waits until it's known
 // whether that solver has to go back.
 fn Supervisor.needs_attempt(self, solver: Size) -> Bool {
+  // Unless the wait is canceled, this lets go only of a solver that's done, and durably so.
+  claim if succeeds and not result {
+    last Group.wait_until returned seen and match seen {
+      some(ledger) => ledger.is_done(solver) and Group.recover returned _
+      none => true
+    }
+  }
+
   if not @group.read().has_finished(solver) { return true }
   ledger = @group.wait_until(forever, now => not now.has_finished(solver) or now.is_done(solver))
     else return false
