@@ -147,3 +147,30 @@ test "a saved ledger is refused if its checkpoints, attempts or ends don't add u
 
   expect json.try_decode<Ledger>(saved.replace(right, wrong)) is none
 }
+
+// Each solver saves after a message from each of those before it, none of whom has saved since
+// sending. So every one of those crashes leads back to a different checkpoint of its own.
+test "a solver may need as many checkpoints as there are solvers, and then keeps them all" {
+  size = each(1, 2, 4, 7, 12)
+  var ledger = Ledger.new(List.filled_by(size, solver => Name("s{solver}")))
+  for solver in 0..size {
+    _ = ledger.save(ledger.start(solver))
+    for sender in 0..solver {
+      ledger.pass(sender, solver)
+      for _ in 0..2 { _ = ledger.save(first(solver)) }
+    }
+  }
+
+  ledger.clear_unneeded()
+  for solver in 0..size {
+    expect ledger.checkpoints(solver) == List.filled_by(solver + 1, at => Size(2 * at + 1))
+  }
+
+  for crashed in 0..size {
+    var recovered = copy ledger
+    recovered.recover([crashed])
+    for solver in crashed..size {
+      expect recovered.position(solver).mark == :checkpoint(2 * crashed + 1)
+    }
+  }
+}

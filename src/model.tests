@@ -1,7 +1,7 @@
 // Compares the ledger with a model that has no counts and no search. The model keeps a diary for
 // each solver, gives everything that's sent a stamp of its own, and tries every way to go back.
 import random
-import ./ledger { Attempt, AttemptIsOver, Ledger, Message }
+import ./ledger { Attempt, AttemptIsOver, Ledger, Message, Name }
 import ./line { Mark }
 
 type Entry =
@@ -12,7 +12,7 @@ type Entry =
   | saw_end(peer: Size, stamp: Int)
 
 type Model {
-  diaries: List<List<Entry>> = [[], [], []],
+  diaries: List<List<Entry>>,
   running: Map<Size, Attempt> = Map(),
   past_attempts: List<Attempt> = [],
   done: Set<Size> = Set(),
@@ -20,6 +20,8 @@ type Model {
   message_files: Map<Message, Int> = Map(),  // Each holds a stamp.
   cleared_files: Set<Message> = Set(),
 }
+
+fn Model.new(solvers: Size) -> Model { Model { diaries: List.filled(solvers, List<Entry>()) } }
 
 // How much of its diary a solver could keep.
 fn Model.choices(self, solver: Size, crashed: [Size]) -> List<Size> {
@@ -32,26 +34,35 @@ fn Model.choices(self, solver: Size, crashed: [Size]) -> List<Size> {
   choices
 }
 
+// `kept` may be for just the first few solvers, and then the others aren't looked at.
 fn Model.is_consistent(self, kept: [Size]) -> Bool {
-  [0, 1, 2].all(solver => @diaries[solver][..kept[solver]].all(entry => match entry {
-    :got(peer, stamp) => @diaries[peer][..kept[peer]].has(:sent(solver, stamp))
-    :saw_end(peer, stamp) => @diaries[peer][..kept[peer]].has(:ended(stamp))
-    else => true
-  }))
+  every solver, size in kept {
+    @diaries[solver][..size].all(entry => match entry {
+      :got(peer, stamp) if peer < kept.size =>
+        @diaries[peer][..kept[peer]].has(:sent(solver, stamp))
+      :saw_end(peer, stamp) if peer < kept.size => @diaries[peer][..kept[peer]].has(:ended(stamp))
+      else => true
+    })
+  }
 }
 
 // The most that each solver keeps in any consistent choice.
-fn Model.most_kept(self, crashed: [Size]) -> [Size; 3] {
-  var most: [Size; 3] = [0, 0, 0]
-  for a in @choices(0, crashed) {
-    for b in @choices(1, crashed) {
-      for c in @choices(2, crashed) {
-        if @is_consistent([a, b, c]) { most = [max(most[0], a), max(most[1], b), max(most[2], c)] }
-      }
-    }
+fn Model.most_kept(self, crashed: [Size]) -> List<Size> {
+  var ways: List<List<Size>> = [[]]
+  for solver in 0..@diaries.size {
+    choices = @choices(solver, crashed)
+    ways = ways.flat_map(way => choices.map(size => way + [size]))
+    ways.retain(way => @is_consistent(way))
   }
 
-  most
+  List.filled_by(@diaries.size, solver => {
+    ways.map(way => way[solver]).max() else panic("everyone can go back to the beginning")
+  })
+}
+
+// What each solver would keep after each one's crash.
+fn Model.outcomes(self) -> List<List<Size>> {
+  List.filled_by(@diaries.size, crashed => @most_kept([crashed]))
 }
 
 fn Model.stop(edit self, solver: Size) {
@@ -61,7 +72,7 @@ fn Model.stop(edit self, solver: Size) {
 fn Model.crash(edit self, crashed: [Size]) {
   kept = @most_kept(crashed)
   expect @is_consistent(kept)
-  for solver in 0..3 {
+  for solver in 0..@diaries.size {
     if crashed.has(solver) or kept[solver] < @diaries[solver].size { @stop(solver) }
     @diaries[solver].truncate(kept[solver])
   }
@@ -89,7 +100,8 @@ fn Model.next_news(self, solver: Size, peer: Size) -> Entry? {
   none
 }
 
-type Who = Size where it < 3
+type GroupSize = Size where 1 <= it <= 6
+type Who = Size where it < 6  // In a smaller group, these wrap round.
 type Action = send(Who) | receive(Who) | save | finish
 type Step = act(Who, Action) | crash(List<Who>) | clear
 
@@ -99,13 +111,15 @@ fn Model.act(edit self, edit real: Ledger, solver: Size, action: Action) {
   attempt = @running[solver]
   @stamps += 1
   match action {
-    :send(peer) => {
+    :send(who) => {
+      peer = who % @diaries.size
       message = real.send(attempt, peer)
       expect not @message_files.has(message)
       @message_files[message] = @stamps
       @diaries[solver].push(:sent(peer, @stamps))
     }
-    :receive(peer) => {
+    :receive(who) => {
+      peer = who % @diaries.size
       news = @next_news(solver, peer)
       match real.receive(attempt, peer) {
         some(:message(message)) => {
@@ -136,7 +150,7 @@ fn Model.clear(edit self, edit real: Ledger) {
     if not needed.has(message) { @cleared_files.add(message) }
   }
 
-  outcomes = [@most_kept([0]), @most_kept([1]), @most_kept([2])]
+  outcomes = @outcomes()
   for solver, timeline in real.timelines {
     for point in timeline {
       :checkpoint(number) = point.mark else continue
@@ -146,20 +160,20 @@ fn Model.clear(edit self, edit real: Ledger) {
   }
 }
 
-fn compare(steps: [Step]) {
-  var model = Model {}, real = Ledger.new(["deck", "cable", "wind"])
+fn compare(size: GroupSize, steps: [Step]) {
+  var model = Model(size), real = Ledger.new(List.filled_by(size, solver => Name("s{solver}")))
   for step in steps {
     match step {
-      :act(solver, action) => model.act(edit real, solver, action)
+      :act(solver, action) => model.act(edit real, solver % size, action)
       :clear => model.clear(edit real)
       :crash(solvers) => {
-        crashed = solvers.map(solver => Size(solver))
+        crashed = solvers.map(solver => Size(solver % size))
         real.recover(crashed)
         model.crash(crashed)
       }
     }
 
-    for solver in 0..3 {
+    for solver in 0..size {
       expect real.position(solver).mark == model.mark(solver)
       if real.is_done(solver) { model.done.add(solver) }
       if model.done.has(solver) { expect model.mark(solver) is :end }
@@ -169,13 +183,20 @@ fn compare(steps: [Step]) {
   }
 }
 
-test "the ledger agrees with the model" (steps: List<Step>) { compare(steps) }
+test "the ledger agrees with the model" (steps: List<Step>) { compare(3, steps) }
+
+test "the ledger agrees with the model in a group of any size" (
+  size: GroupSize,
+  steps: List<Step>,
+) {
+  compare(size, steps)
+}
 
 // Generated steps crash and finish too often for a rollback to spread far.
-test "the ledger agrees with the model in long runs with few crashes" (seed: u64) {
+fn long_run(size: GroupSize, seed: u64) -> List<Step> {
   var rng = random.new(seed)
-  compare(List.filled_by(120, _ => {
-    (solver, peer) = (Who(rng.below(3)), Who(rng.below(3)))
+  List.filled_by(120, _ => {
+    (solver, peer) = (Who(rng.below(size)), Who(rng.below(size)))
     match rng.below(100) {
       0..=29 => Step.act(solver, :send(peer))
       30..=71 => :act(solver, :receive(peer))
@@ -184,5 +205,16 @@ test "the ledger agrees with the model in long runs with few crashes" (seed: u64
       95 => :act(solver, :finish)
       else => :crash([solver, peer])
     }
-  }))
+  })
+}
+
+test "the ledger agrees with the model in long runs with few crashes" (seed: u64) {
+  compare(3, long_run(3, seed))
+}
+
+test "the ledger agrees with the model in long runs of any size of group" (
+  size: GroupSize,
+  seed: u64,
+) {
+  compare(size, long_run(size, seed))
 }
