@@ -1,10 +1,12 @@
 // These tests run the real main on a simulated machine.
 import exec { Script }
+import random
 import tasks
 import server/scenarios {
   CommandResult, HostProcess, becomes_true, check_all_or_nothing, check_concurrent, checkpoint,
-  main_host, power_loss, read_file, run_command, set_disk_fault, start_command, write_file,
+  main_host, power_loss, read_file, run_command, set_disk_fault, start_command, wait, write_file,
 }
+import ./model { Model }
 
 with scenarios
 
@@ -414,5 +416,120 @@ test "a supervisor reports a ledger that someone has swapped for an older one" {
     write_file("bridge/ledger.json", older)
     expect cable.wait_for_exit(10s) == 1
     expect cable.stderr().ends_with("\"bridge/ledger.json\" was changed by something else\n")
+  })
+}
+
+// Runs real commands beside the model of src/model.tests. Each file holds a stamp of its own.
+type Rehearsal {
+  model: Model,
+  supervisors: List<HostProcess>,
+  attempts: List<Int> = [1, 1, 1],
+  stamps: Size = 0,
+}
+
+const names: List<Text> = ["deck", "cable", "wind"]
+
+fn Rehearsal.send(edit self, solver: Size, peer: Size) {
+  @stamps += 1
+  send(names[solver], names[peer], "{@stamps}", @attempts[solver])
+  @model.diaries[solver].push(:sent(peer, @stamps))
+}
+
+fn Rehearsal.receive(edit self, solver: Size, peer: Size) {
+  arrival = next(names[solver], names[peer], @attempts[solver])
+  if @model.next_news(solver, peer) is some(:got(_, stamp)) {
+    expect arrival == "{stamp}"
+    @model.diaries[solver].push(:got(peer, stamp))
+  } else {
+    expect arrival == "exit 3"
+  }
+}
+
+fn Rehearsal.save(edit self, solver: Size) {
+  @stamps += 1
+  save(names[solver], "{@stamps}", @attempts[solver])
+  @model.diaries[solver].push(:saved(@stamps))
+  @expect_only_needed_files()
+}
+
+// Restarts the supervisors of solvers that have crashed. Those that have to go back with them have
+// to be restarted by their own, and nobody else may be.
+fn Rehearsal.restart(edit self, crashed: [Size]) {
+  for solver in crashed { @supervisors[solver] = start_solver(names[solver]) }
+  wait(2s)
+  for solver, kept in @model.most_kept(crashed) {
+    if crashed.has(solver) or kept < @model.diaries[solver].size {
+      @model.diaries[solver].truncate(kept)
+      @attempts[solver] += 1
+      saved: Text? = if @model.diaries[solver].last() is some(:saved(stamp)) {
+        "{stamp}"
+      } else {
+        none
+      }
+
+      expect read_file("bridge/attempts/{names[solver]}.{@attempts[solver]}/checkpoint") == saved
+    }
+
+    expect status().contains("{names[solver]}: in attempt {@attempts[solver]};")
+  }
+
+  @expect_only_needed_files()
+}
+
+fn stamps_in(folder: Str) -> List<Text> {
+  main_host().edit_disk(disk => disk.files.filter_map((path, contents) => {
+    if path.starts_with("bridge/{folder}/") { contents.utf8_lossy() } else { none }
+  }))
+}
+
+// The files are just those that some solver's crash would lead back to, or leave owed.
+fn Rehearsal.expect_only_needed_files(self) {
+  var checkpoints = Set<Text>(), messages = Set<Text>()
+  for kept in @model.outcomes() + [@model.most_kept([])] {
+    for solver, diary in @model.diaries {
+      for entry in diary[..kept[solver]] {
+        :sent(peer, stamp) = entry else continue
+        if not @model.diaries[peer][..kept[peer]].has(:got(solver, stamp)) {
+          messages.add("{stamp}")
+        }
+      }
+    }
+  }
+
+  for crashed, kept in @model.outcomes() {
+    for solver, diary in @model.diaries {
+      if solver != crashed and kept[solver] == diary.size { continue }
+      if diary[..kept[solver]].last() is some(:saved(stamp)) { checkpoints.add("{stamp}") }
+    }
+  }
+
+  expect stamps_in("checkpoints").sorted() == checkpoints.keys().sorted()
+  expect stamps_in("messages").sorted() == messages.keys().sorted()
+}
+
+test "the files, deliveries and restarts agree with the model" (seed: u64) {
+  with_bridge(() => {
+    var rng = random.new(seed)
+    var group = Rehearsal { model: Model(3), supervisors: names.map(name => start_solver(name)) }
+    since = checkpoint()
+    for _ in 0..40 {
+      (solver, peer) = (Size(rng.below(3)), Size(rng.below(3)))
+      match rng.below(20) {
+        0..=5 => group.send(solver, peer)
+        6..=13 => group.receive(solver, peer)
+        14..=17 => group.save(solver)
+        18 => {
+          kill_solver(group.supervisors[solver])
+          group.restart([solver])
+        }
+        else => {
+          power_loss()
+          group.restart([0, 1, 2])
+        }
+      }
+    }
+
+    usual = [" starts attempt ", " goes back to ", " again", " is being stopped"]
+    expect since.log_lines().filter(text => not usual.any(words => text.contains(words))) == []
   })
 }

@@ -4,15 +4,15 @@ import random
 import ./ledger { Attempt, AttemptIsOver, Ledger, Message, Name }
 import ./line { Mark }
 
-type Entry =
+pub type Entry =
   | sent(peer: Size, stamp: Int)
   | got(peer: Size, stamp: Int)
   | saved(Size)
   | ended(stamp: Int)
   | saw_end(peer: Size, stamp: Int)
 
-type Model {
-  diaries: List<List<Entry>>,
+pub type Model {
+  pub diaries: List<List<Entry>>,
   running: Map<Size, Attempt> = Map(),
   past_attempts: List<Attempt> = [],
   done: Set<Size> = Set(),
@@ -21,7 +21,7 @@ type Model {
   cleared_files: Set<Message> = Set(),
 }
 
-fn Model.new(solvers: Size) -> Model { Model { diaries: List.filled(solvers, List<Entry>()) } }
+pub fn Model.new(solvers: Size) -> Model { Model { diaries: List.filled(solvers, List<Entry>()) } }
 
 // How much of its diary a solver could keep.
 fn Model.choices(self, solver: Size, crashed: [Size]) -> List<Size> {
@@ -47,7 +47,7 @@ fn Model.is_consistent(self, kept: [Size]) -> Bool {
 }
 
 // The most that each solver keeps in any consistent choice.
-fn Model.most_kept(self, crashed: [Size]) -> List<Size> {
+pub fn Model.most_kept(self, crashed: [Size]) -> List<Size> {
   var ways: List<List<Size>> = [[]]
   for solver in 0..@diaries.size {
     choices = @choices(solver, crashed)
@@ -61,7 +61,7 @@ fn Model.most_kept(self, crashed: [Size]) -> List<Size> {
 }
 
 // What each solver would keep after each one's crash.
-fn Model.outcomes(self) -> List<List<Size>> {
+pub fn Model.outcomes(self) -> List<List<Size>> {
   List.filled_by(@diaries.size, crashed => @most_kept([crashed]))
 }
 
@@ -88,7 +88,7 @@ fn Model.mark(self, solver: Size) -> Mark {
 }
 
 // What a solver should write in its diary when it next asks a peer for a message.
-fn Model.next_news(self, solver: Size, peer: Size) -> Entry? {
+pub fn Model.next_news(self, solver: Size, peer: Size) -> Entry? {
   for entry in @diaries[peer] {
     if entry is :sent(to, stamp) and to == solver and not @diaries[solver].has(:got(peer, stamp)) {
       return :got(peer, stamp)
