@@ -1,7 +1,9 @@
 // These tests run the real main on a simulated machine.
 import exec { Script }
+import io
 import random
 import tasks
+import unix
 import server/scenarios {
   CommandResult, HostProcess, becomes_true, check_all_or_nothing, check_concurrent, checkpoint,
   main_host, power_loss, read_file, run_command, set_disk_fault, start_command, wait, write_file,
@@ -416,6 +418,95 @@ test "a supervisor reports a ledger that someone has swapped for an older one" {
     write_file("bridge/ledger.json", older)
     expect cable.wait_for_exit(10s) == 1
     expect cable.stderr().ends_with("\"bridge/ledger.json\" was changed by something else\n")
+  })
+}
+
+test "a run that's stopped by a signal stops its solver gently, and doesn't exit with 0" {
+  with_bridge(() => {
+    (deck, cable) = (start_solver("deck"), start_solver("cable", "brief"))
+    send("deck", "cable", "load")
+    expect next("cable", "deck") == "load"
+    wait(20s)
+
+    // Cable has finished, but isn't done.
+    (signal, code) =
+      each((unix.SignalKind.hup, 129), (unix.SignalKind.int, 130), (unix.SignalKind.term, 143))
+    for process in [cable, deck] {
+      process.signal(signal)
+      expect process.wait_for_exit(1m) == code
+    }
+
+    expect deck.stderr().ends_with("deck is being stopped\n")
+    expect not cable.stderr().contains("is done")
+  })
+}
+
+test "a receive that's waiting ends as soon as its solver is rolled back" {
+  with_bridge(() => {
+    (deck, _) = (start_solver("deck"), start_solver("cable"))
+    send("deck", "cable", "load")
+    expect next("cable", "deck") == "load"
+    waiting = start_command(from("cable", "receive wind"))
+    expect waiting.wait_for_exit(1s) is none
+    kill_solver(deck)
+    expect waiting.wait_for_exit(1s) == 5
+  })
+}
+
+// Keeps every command from its turn while `work` runs.
+fn holding_recovery_lock(work: fn()) {
+  main_host().run_function(() => {
+    _lock = io.lock("bridge/recovery.lock") catch e { panic("{e}") }
+    work()
+  })
+}
+
+test "being sent back by another's crash uses up no restart, even if the solver fails of it" {
+  with_bridge(() => {
+    deck = start_solver("deck")
+    cable = start_command("run bridge cable --restarts 0 -- {each("idle", "broken")}")
+    wait(2s)
+    send("deck", "cable", "load")
+    expect next("cable", "deck") == "load"
+
+    // The broken program fails after deck's crash, and before anyone can recover.
+    holding_recovery_lock(() => {
+      kill_solver(deck)
+      wait(9s)
+    })
+
+    expect becomes_true(1s, () => cable.stderr().ends_with("attempt 2 from the beginning\n"))
+    expect cable.stderr().contains("cable goes back") and not cable.stderr().contains("can't")
+  })
+}
+
+test "a status doesn't look at the locks while the ledger is being changed" {
+  with_bridge(() => {
+    holding_recovery_lock(() => {
+      expect start_command("status bridge").wait_for_exit(1s) is none
+    })
+  })
+}
+
+test "a finish sweeps away its attempt's folder, and any stray file" {
+  with_bridge(() => {
+    (_, cable) = (start_solver("deck"), start_solver("cable", "brief"))
+    send("deck", "cable", "load")
+    expect next("cable", "deck") == "load"
+    strays = ["attempts/cable.1/scratch", "attempts/stray", "checkpoints/a/b", "messages/stray"]
+    for file in strays { write_file("bridge/{file}", "") }
+    expect cable.wait_for_exit(20s) is none and not strays.any(is_kept)
+  })
+}
+
+test "a file that can't be removed is reported, and the save still counts" {
+  with_bridge(() => {
+    _ = start_solver("deck")
+    save("deck", "early")
+    main_host().edit_disk(disk => disk.denied.push("bridge/checkpoints/deck.1"))
+    outcome = run_command(from("deck", "save early"))
+    expect outcome.exit_code == 0 and outcome.stderr.contains("unneeded files are left for now")
+    expect status().starts_with("deck: in attempt 1; checkpoints kept: 2\n")
   })
 }
 

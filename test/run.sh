@@ -82,6 +82,20 @@ kill -9 $!
 expect_exit 0 together run tree deck --restarts 0 -- flock --nonblock held true
 expect_text err 'deck goes back to the beginning: it crashed'
 
+# The solver's own processes hold its lock, and one that exits with 0 when it's stopped hasn't
+# finished.
+together init stopped deck
+together run stopped deck -- sh -ec '
+  test /proc/self/fd/3 -ef stopped/alive/deck
+  trap "exit 0" TERM
+  : > trapped
+  sleep 60 & wait' 2> log &
+wait_for_file trapped
+kill $!
+expect_exit 143 wait $!
+expect_exit 0 together recover stopped
+expect_text err 'deck goes back to the beginning: it crashed'
+
 together init typo deck
 expect_exit 1 together run typo deck -- ./missing
 expect_text err "can't start deck: no such file or folder"
