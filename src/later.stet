@@ -104,10 +104,10 @@ proof fn later_restart_is_one_now(
 
     prove line.fits(later, better)
     prove survives(later, better, crashed)
+
+    // But nothing beats the restart line, so there's no such choice.
     prove line.is_within(better, restart)
   }
-
-  prove is_restart_line(now, cut, gone_back)
 }
 
 proof fn carrying_on_needs_nothing_more(was: Ledger, now: Ledger) {
@@ -174,8 +174,6 @@ proof fn recovering_needs_nothing_more(was: Ledger, now: Ledger, crashed: [Size]
       prove survives(was.timelines, other, crashed) and line.is_within(other, restart)
       prove line.fits(now.timelines, other) and survives(now.timelines, other, more)
     }
-
-    prove is_restart_line(was.timelines, second, both)
   }
 }
 

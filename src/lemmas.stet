@@ -62,19 +62,17 @@ proof fn selection_keeps_restart(
   }
 
   same = range_list(0, whole.size).map(solver => Size(kept[solver].find(restart[solver]) else 0))
-  prove every solver in 0..whole.size { kept[solver][same[solver]] == restart[solver] }
   prove has_same_points(fewer, same, whole, restart)
-  prove line.fits(fewer, same) and survives(fewer, same, crashed)
   prove every other: Line {
     if line.fits(fewer, other) and survives(fewer, other, crashed) { line.is_within(other, same) }
   } by {
     widened = range_list(0, whole.size).map(solver => kept[solver][other[solver]])
     prove has_same_points(fewer, other, whole, widened)
     prove line.fits(whole, widened) and survives(whole, widened, crashed)
+
+    // Any choice among the fewer points was open before, and was no better.
     prove line.is_within(widened, restart)
   }
-
-  prove is_restart_line(fewer, same, crashed)
 }
 
 // `fewer` has just the points of `whole` that are on the line of some solver's crash.
@@ -105,7 +103,6 @@ proof fn oldest_kept_fit(whole: [Timeline], fewer: [Timeline], lines: [Line], ke
       fewer[receiver][0].received[sender] <= fewer[sender][0].sent[receiver]
     }
   } by {
-    prove every points in lines { kept[receiver][0] <= points[receiver] }
     prove is_on_any(lines, sender, kept[sender][0])
   }
 }
@@ -142,10 +139,6 @@ proof fn worst_crash_settles(timelines: [Timeline], everyone: [Size], worst: Lin
 
   claim every solver in 0..timelines.size {
     is_settled(timelines, solver) == (timelines[solver][worst[solver]].mark is :end)
-  }
-
-  prove every solver in 0..timelines.size {
-    if timelines[solver][worst[solver]].mark is :end { is_end_saved(timelines, worst, solver) }
   }
 }
 

@@ -116,10 +116,6 @@ fn Ledger.owed_on(self, points: [Size]) -> List<Span> {
 
   var spans = List<Span>()
   for sender in 0..points.size {
-    invariant every span: Span {
-      spans.has(span) == (is_backlog(@timelines, points, span) and span.sender < sender)
-    }
-
     for receiver in 0..points.size {
       invariant every span: Span {
         is_done = span.sender < sender or (span.sender == sender and span.receiver < receiver)
@@ -153,9 +149,7 @@ spec fn is_settled(timelines: [Timeline], solver: Int) -> Bool {
 fn Ledger.everyone(self) -> List<Size> {
   claim every solver in 0..@solvers.size { result.has(solver) }
 
-  all = List.filled_by(@solvers.size, solver => Size(solver))
-  prove every solver in 0..@solvers.size { all[solver] == solver }
-  all
+  List.filled_by(@solvers.size, solver => Size(solver))
 }
 
 // Whether a solver has finished, and would stay finished even if all the others crashed.
@@ -175,7 +169,6 @@ pub fn Ledger.is_done(self, solver: Size) -> Bool {
   claim if (every other in 0..@solvers.size { @has_finished(other) }) { result }
 
   worst = @restart_line(@everyone())
-  proof worst_crash_settles(@timelines, @everyone(), worst)
   spec present = @timelines.map(points => Size(points.size - 1))
   prove if (every other in 0..@solvers.size { @has_finished(other) }) {
     is_end_saved(@timelines, present, solver)
