@@ -151,6 +151,11 @@ pub fn Ledger.position(self, solver: Size) -> read Point {
 
 // The numbers of the checkpoints that a solver still has.
 pub fn Ledger.checkpoints(self, solver: Size) -> List<Size> {
+  require solver < @solvers.size
+  claim every number: Size {
+    result.has(number) == any point in @timelines[solver] { point.mark == :checkpoint(number) }
+  }
+
   @timelines[solver].filter_map(point => if point.mark is :checkpoint(number) {
     number
   } else {
@@ -167,6 +172,11 @@ pub fn Ledger.is_current(self, attempt: Attempt) -> Bool {
   // An attempt doesn't count once its solver is at a saved point or its end, or has started again.
   claim if @position(attempt.solver).mark is not :unsaved { not result }
   claim if attempt.number < @solvers[attempt.solver].attempts.size { not result }
+
+  // Until then it does, and no attempt counts before it has started.
+  claim if @position(attempt.solver).mark is :unsaved {
+    result == (attempt.number == @solvers[attempt.solver].attempts.size)
+  }
 
   @is_running(attempt.solver) and attempt.number == @solvers[attempt.solver].attempts.size
 }
