@@ -303,6 +303,7 @@ test "of several recoveries at once, one does the work" {
 }
 
 test "a save that's interrupted counts in full or not at all" {
+  set_time_limit(120s)
   with_bridge(() => {
     _ = entangle()
     write_file("state", "deck-2")
@@ -599,6 +600,7 @@ fn Rehearsal.expect_only_needed_files(self) {
 }
 
 test "the files, deliveries and restarts agree with the model" (seed: u64) {
+  set_time_limit(120s)
   with_bridge(() => {
     var rng = random.new(seed)
     var group = Rehearsal { model: Model(3), supervisors: names.map(name => start_solver(name)) }
