@@ -96,6 +96,27 @@ expect_exit 143 wait $!
 expect_exit 0 together recover stopped
 expect_text err 'deck goes back to the beginning: it crashed'
 
+# A solver that saves when it's told to stop loses no message, though the same signal reaches a
+# receive that's half done.
+together init notice deck cable
+expect_exit 0 together run notice deck -- together send cable elsewhere/large
+together run notice cable -- sh -c '
+  trap "told=yes" TERM
+  together receive deck > elsewhere/pipe &
+  exec < elsewhere/pipe
+  dd bs=1 count=1 > got
+  : > receiving
+  until [ "$told" ]; do sleep 0.1; done
+  cat >> got
+  wait $! || : > got
+  together save got' 2> log &
+wait_for_file receiving
+kill $!
+expect_exit 143 wait $!
+expect_exit 0 together run notice cable -- sh -c '
+  cat "$TOGETHER_CHECKPOINT"; together receive deck || test $? = 4'
+cmp out elsewhere/large
+
 together init typo deck
 expect_exit 1 together run typo deck -- ./missing
 expect_text err "can't start deck: no such file or folder"
