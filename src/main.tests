@@ -2,6 +2,7 @@
 import exec { Script }
 import io
 import random
+import sim
 import tasks
 import unix
 import server/scenarios {
@@ -326,6 +327,45 @@ test "a send that's interrupted arrives whole or not at all" {
     } else {
       expect arrival == "exit 3"
     }
+  })
+}
+
+const most_file_operations = 60
+
+// Starts a command, and does `meanwhile` just before one of its file operations. The test runs once
+// for each of them. Returns the command, which has ended.
+fn at_each_step(command: Str, meanwhile: fn(HostProcess)) -> HostProcess {
+  operation = each(1..=most_file_operations)
+  process = start_command(command)
+  (code, reached) = sim.pause_at_file_operation(
+    operation,
+    1m,
+    () => process.wait_for_exit(2m),
+    _ => meanwhile(process),
+  )
+
+  if operation == most_file_operations { expect reached is none }  // So none was left out.
+  expect code is not none
+  process
+}
+
+test "a send that's signaled at any step has counted just if it exits with 0" {
+  with_bridge(() => {
+    for name in ["deck", "cable"] { _ = start_solver(name) }
+    write_file("message", "load")
+    sending = at_each_step(from("deck", "send cable message"), process => process.signal(:term))
+    expect next("cable", "deck") == if sending.exit_code() == 0 { "load" } else { "exit 3" }
+  })
+}
+
+test "a receive that's signaled at any step has counted just if it exits with 0" {
+  with_bridge(() => {
+    for name in ["deck", "cable"] { _ = start_solver(name) }
+    send("deck", "cable", "load")
+    signal = each(unix.SignalKind.term, unix.SignalKind.int, unix.SignalKind.hup)
+    receiving = at_each_step(from("cable", "receive deck"), process => process.signal(signal))
+    expect (receiving.stdout(), next("cable", "deck"))
+      == if receiving.exit_code() == 0 { ("load", "exit 3") } else { ("", "load") }
   })
 }
 
