@@ -50,6 +50,16 @@ pub fn Group.unless_over<T: Owned, E>(self, attempt: Attempt, work: fn() -> T fa
   }
 }
 
+// Counts a send or a receive. A solver that's told to stop may still save, so it has to know what
+// counted. From here until this command exits, it therefore ignores requests to stop.
+fn Group.count(self, ledger: Ledger) {
+  if Signals.catch([:int, :term, :hup], true, 0) is :failed(reason) {
+    fail error.other("can't hold off signals: {reason}")
+  }
+
+  @write(ledger)
+}
+
 pub fn Group.send(self, attempt: Attempt, receiver: Size, source: Path) {
   draft = @draft(attempt, source)
   @take_turn((edit ledger) => {
@@ -58,7 +68,7 @@ pub fn Group.send(self, attempt: Attempt, receiver: Size, source: Path) {
 
     message = ledger.send(attempt, receiver)
     io.rename(draft, @message_file(ledger, message))
-    @write(ledger)
+    @count(ledger)
   })
 }
 
@@ -100,7 +110,7 @@ fn Group.receive_now(self, attempt: Attempt, sender: Size) -> Arrival {
       none => return Arrival.nothing
     }
 
-    @write(ledger)
+    @count(ledger)
     arrival
   })
 }

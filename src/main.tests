@@ -330,7 +330,7 @@ test "a send that's interrupted arrives whole or not at all" {
   })
 }
 
-const most_file_operations = 60
+const most_file_operations = 80  // Those of the supervisors that it wakes count too.
 
 // Starts a command, and does `meanwhile` just before one of its file operations. The test runs once
 // for each of them. Returns the command, which has ended.
