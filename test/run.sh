@@ -117,6 +117,42 @@ expect_exit 0 together run notice cable -- sh -c '
   cat "$TOGETHER_CHECKPOINT"; together receive deck || test $? = 4'
 cmp out elsewhere/large
 
+# A solver that's left over from a group that was removed can't send in the one that took its place.
+# Its supervisor is suspended, as by Ctrl-Z, which doesn't reach the solver.
+together init again deck cable
+together run again deck -- sh -c '
+  : > old_started
+  until [ -e new_started ]; do sleep 0.1; done
+  together send cable expected
+  : > old_sent' 2> log &
+old_run=$!
+wait_for_file old_started
+kill -STOP $old_run
+rm -r again
+together init again deck cable
+expect_exit 0 timeout 100 together run again deck -- sh -c '
+  : > new_started
+  until [ -e old_sent ]; do sleep 0.1; done'
+kill -9 $old_run
+expect_exit 0 together run again cable --restarts 0 -- sh -c 'together receive deck; test $? = 4'
+
+# Nor does a supervisor finish another group's solver, once a link leads to that group.
+together init first deck
+together init second deck
+ln -s first current
+together run current deck -- sh -c ': > first_started; until [ -e moved ]; do sleep 0.1; done' 2> log &
+first_run=$!
+together run second deck -- sh -c ': > second_started; sleep 60' 2> second_log &
+wait_for_file first_started
+wait_for_file second_started
+ln -sfn second current
+: > moved
+expect_exit 1 wait $first_run
+expect_exit 0 together status second
+expect_text out 'deck: in attempt 1'
+kill $!
+expect_exit 143 wait $!
+
 together init typo deck
 expect_exit 1 together run typo deck -- ./missing
 expect_text err "can't start deck: no such file or folder"
