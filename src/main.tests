@@ -462,6 +462,43 @@ test "a supervisor reports a ledger that someone has swapped for an older one" {
   })
 }
 
+// A group's files, but for the drafts of sends and saves, which never count.
+fn files_of(group: Str) -> Map<Text, List<u8>> {
+  main_host().edit_disk(disk => Map.of_pairs(disk.files.filter_map((path, contents) => {
+    name = try path.strip_prefix("{group}/")
+    if name.contains("draft.") { none } else { (copy name, copy contents) }
+  })))
+}
+
+fn move_folder(source: Path, target: Path) {
+  main_host().run_function(() => io.rename(source, target) catch e { panic("{e}") })
+}
+
+test "a group that takes another's place at any step is left alone by the other's processes" {
+  with_bridge(() => {
+    deck = start_solver("deck", "brief")
+    send("deck", "deck", "load")
+
+    // The spare's deck is in attempt 1 too, and any sweep would remove its file.
+    expect run_command("init spare deck cable wind") == CommandResult {}
+    spare_deck = start_command("run spare deck -- idle")
+    wait(1s)
+    kill_solver(spare_deck)
+    write_file("spare/checkpoints/deck.1", "spare")
+    spare = files_of("spare")
+
+    command = each("send cable load", "receive deck", "save load")
+    _ = at_each_step(from("deck", command), _ => {
+      move_folder("bridge", "old")
+      move_folder("spare", "bridge")
+    })
+
+    exit_code = deck.wait_for_exit(1m)
+    was_swapped = not files_of("old").is_empty()
+    if was_swapped { expect files_of("bridge") == spare and exit_code == 1 }
+  })
+}
+
 test "a run that's stopped by a signal stops its solver gently, and doesn't exit with 0" {
   with_bridge(() => {
     (deck, cable) = (start_solver("deck"), start_solver("cable", "brief"))
