@@ -22,4 +22,5 @@
 - SIGINT, SIGTERM or SIGHUP to `run` stops its solver, which counts as a crash for the others. A solver that hangs hasn't crashed.
 - A solver gets no standard input, since that couldn't be replayed. Its descriptor 3 is its lock, which it may close but mustn't unlock.
 - `send` and `save` take only a regular file, because a pipe looks complete even if its writer died.
+- If a group's folder is removed, moved or replaced, or the link that `run` was given comes to lead elsewhere, that `run` and its solver's commands stop with an error. They leave the group that's now there alone.
 - A missing checkpoint or message, or a damaged ledger, is an error, and is never skipped.

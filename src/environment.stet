@@ -10,6 +10,7 @@ pub fn for_solver(group: Group, name: Str, launch: Launch) -> List<exec.Variable
   checkpoint: Text = if launch.checkpoint is some(path) { io.real_path(path) } else { "" }
   [
     exec.Variable { name: "TOGETHER_GROUP", value: io.real_path(group.top) },
+    exec.Variable { name: "TOGETHER_GROUP_ID", value: group.id() },
     exec.Variable { name: "TOGETHER_SOLVER", value: name },
     exec.Variable { name: "TOGETHER_ATTEMPT", value: "{launch.attempt.number}" },
     exec.Variable { name: "TOGETHER_CHECKPOINT", value: checkpoint },
@@ -22,9 +23,11 @@ fn unset(variable: Literal) -> settings.Invalid {
 
 pub fn caller() -> (Group, Attempt) {
   top = settings.path("TOGETHER_GROUP") else fail unset("TOGETHER_GROUP")
+  id = settings.text("TOGETHER_GROUP_ID") else fail unset("TOGETHER_GROUP_ID")
   name = settings.text("TOGETHER_SOLVER") else fail unset("TOGETHER_SOLVER")
   number = settings.int("TOGETHER_ATTEMPT", 1, Size.largest()) else fail unset("TOGETHER_ATTEMPT")
-  group = Group { top }
+  group = Group.open(top)
+  group.check_id(id)
   attempt = Attempt { solver: group.find(name), number }
   (group, attempt)
 }

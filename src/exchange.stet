@@ -4,8 +4,8 @@
 // copying is done outside the recovery lock, so that a large file holds nobody else up.
 part of group
 
-fn Group.message_file(self, ledger: Ledger, message: Message) -> Path {
-  "{@top}/messages/{message_name(ledger, message)}"
+fn message_file(ledger: Ledger, message: Message) -> Text {
+  "messages/{message_name(ledger, message)}"
 }
 
 fn message_name(ledger: Ledger, message: Message) -> Text {
@@ -13,29 +13,33 @@ fn message_name(ledger: Ledger, message: Message) -> Text {
   "{sender}.{receiver}.{message.number}.{message.attempt}"
 }
 
-fn Group.checkpoint_file(self, ledger: Ledger, solver: Size, number: Size) -> Path {
-  "{@top}/checkpoints/{numbered_name(ledger, solver, number)}"
+fn checkpoint_file(ledger: Ledger, solver: Size, number: Size) -> Text {
+  "checkpoints/{numbered_name(ledger, solver, number)}"
 }
 
-fn Group.attempt_folder(self, ledger: Ledger, attempt: Attempt) -> Path {
-  "{@top}/attempts/{numbered_name(ledger, attempt.solver, attempt.number)}"
+fn attempt_folder(ledger: Ledger, attempt: Attempt) -> Text {
+  "attempts/{numbered_name(ledger, attempt.solver, attempt.number)}"
 }
 
 fn numbered_name(ledger: Ledger, solver: Size, number: Size) -> Text {
   "{ledger.name(solver)}.{number}"
 }
 
+fn Group.path_of(self, file: Str) -> Path {
+  @top.inside(file) else panic("a group's own files are inside its folder")
+}
+
 // Copies a solver's file into its attempt's folder, from where a rename can put it in its place.
-fn Group.draft(self, attempt: Attempt, source: Path) -> Path {
-  draft: Path = "{@attempt_folder(@read(), attempt)}/draft.{codec.hex(Random.bytes(16))}"
+fn Group.draft(self, attempt: Attempt, source: Path) -> Text {
+  draft = "{attempt_folder(@read(), attempt)}/draft.{codec.hex(Random.bytes(16))}"
 
   @unless_over(attempt, () => {
     // This refuses a pipe, which would look complete even if the solver died while filling it.
-    io.copy_file(source, draft, durable: false)
+    io.copy_file(source, @path_of(draft), durable: false)
 
     // A sync during the copy would warn of lost data if a recovery had removed the folder. The
     // rename syncs too, but this spares it the slow part, which it would do under the lock.
-    io.sync(draft)
+    @folder.sync(draft)
   })
 
   draft
@@ -64,10 +68,10 @@ pub fn Group.send(self, attempt: Attempt, receiver: Size, source: Path) {
   draft = @draft(attempt, source)
   @take_turn((edit ledger) => {
     // The ledger never names a file that a power cut could take away.
-    claim before Group.write { io.rename(durable: true) returned _ }
+    claim before Group.write { io.Folder.rename(durable: true) returned _ }
 
     message = ledger.send(attempt, receiver)
-    io.rename(draft, @message_file(ledger, message))
+    @folder.rename(draft, message_file(ledger, message))
     @count(ledger)
   })
 }
@@ -75,10 +79,10 @@ pub fn Group.send(self, attempt: Attempt, receiver: Size, source: Path) {
 pub fn Group.save(self, attempt: Attempt, source: Path) {
   draft = @draft(attempt, source)
   @take_turn((edit ledger) => {
-    claim before Group.write { io.rename(durable: true) returned _ }
+    claim before Group.write { io.Folder.rename(durable: true) returned _ }
 
     number = ledger.save(attempt)
-    io.rename(draft, @checkpoint_file(ledger, attempt.solver, number))
+    @folder.rename(draft, checkpoint_file(ledger, attempt.solver, number))
     @write_and_sweep(edit ledger)
   })
 }
@@ -105,7 +109,7 @@ fn Group.receive_now(self, attempt: Attempt, sender: Size) -> Arrival {
     claim if succeeds and result is not :nothing { Group.write returned _ }
 
     arrival: Arrival = match ledger.receive(attempt, sender) {
-      some(:message(message)) => :message(io.open(@message_file(ledger, message)))
+      some(:message(message)) => :message(@folder.open(message_file(ledger, message)))
       some(:end_of_messages) => :end_of_messages
       none => return Arrival.nothing
     }
@@ -124,26 +128,26 @@ pub fn Group.start(self, solver: Size) -> Launch {
 
     // Only this solver's own supervisor starts or finishes it, and that has seen it waiting.
     if mark is :unsaved | :end {
-      fail error.other("{@ledger_file().display()} was changed by something else")
+      fail error.other("{@folder.name_of(ledger_file)} was changed by something else")
     }
 
     file = if mark is :checkpoint(number) {
-      some(io.open(@checkpoint_file(ledger, solver, number)))
+      some(@folder.open(checkpoint_file(ledger, solver, number)))
     } else {
       none
     }
 
     started = ledger.start(solver)
-    io.make_folders(@attempt_folder(ledger, started), durable: false)
+    @folder.make_folders(attempt_folder(ledger, started), durable: false)
     @write_and_sweep(edit ledger)  // The last attempt's folder is free now.
-    (started, mark, @attempt_folder(ledger, started), file)
+    (started, mark, attempt_folder(ledger, started), file)
   })
 
   original = saved else return Launch { attempt, from, checkpoint: none }
-  checkpoint: Path = "{folder}/checkpoint"
+  checkpoint = "{folder}/checkpoint"
   @unless_over(attempt, () => {
-    io.save_with(checkpoint, durable: false, add => original.read_with(piece => add(piece)))
+    @folder.save_with(checkpoint, durable: false, add => original.read_with(piece => add(piece)))
   })
 
-  Launch { attempt, from, checkpoint }
+  Launch { attempt, from, checkpoint: @path_of(checkpoint) }
 }

@@ -21,37 +21,67 @@ import ./report
 
 part exchange, sweeping, waiting
 
-pub type Group { pub top: Path }
+// Another group may come to be at the same path, and its attempts have the same numbers. So files
+// are reached through the open folder, and a group is known by its recovery lock's inode. No other
+// file can get that number while `anchor` is open.
+pub type Group { pub readonly top: Path, folder: io.Folder, anchor: io.File }
 
-fn Group.ledger_file(self) -> Path { "{@top}/ledger.json" }
-fn Group.recovery_lock(self) -> Path { "{@top}/recovery.lock" }
-fn Group.alive_lock(self, name: Str) -> Path { "{@top}/alive/{name}" }
+const ledger_file = "ledger.json"
+const recovery_lock = "recovery.lock"
 
-pub fn Group.create(self, names: [Name]) {
-  // Files that the ledger doesn't name get removed, so the folder mustn't have anyone else's.
-  file_changes.claim_folder(@top, ".together", "a group of solvers")
-  _ = io.open_to_write(@recovery_lock())
-  _lock = io.lock(@recovery_lock())
-  if io.exists(@ledger_file()) { fail error.other("{@top.display()} already has a group") }
+fn alive_lock(name: Str) -> Text { "alive/{name}" }
 
-  for folder in ["alive", "attempts", "checkpoints", "messages"] {
-    io.make_folders("{@top}/{folder}")
+pub fn Group.open(top: Path) -> Group {
+  {
+    folder = io.Folder.open_to_edit(top)
+    anchor = folder.open(recovery_lock)
+    Group { top, folder, anchor }
+  } catch io.Error { reason: :missing, .. } {
+    fail missing(top)
   }
-
-  for name in names { _ = io.open_to_write(@alive_lock(name)) }
-  @write(Ledger.new(names))
 }
 
-fn Group.missing(self) -> error.Error {
-  error.other("{@top.display()} has no group: make one with `together init`")
+pub fn Group.create(top: Path, names: [Name]) {
+  // Files that the ledger doesn't name get removed, so the folder mustn't have anyone else's.
+  file_changes.claim_folder(top, ".together", "a group of solvers")
+  lock = io.open_to_write("{top}/{recovery_lock}")
+  lock.lock()
+  group = Group.open(top)
+  if group.folder.exists(ledger_file) { fail error.other("{top.display()} already has a group") }
+
+  for folder in ["alive", "attempts", "checkpoints", "messages"] {
+    group.folder.make_folders(folder)
+  }
+
+  for name in names { _ = group.folder.open_to_write(alive_lock(name)) }
+  group.write(Ledger.new(names))
+}
+
+fn missing(top: Path) -> error.Error {
+  error.other("{top.display()} has no group: make one with `together init`")
+}
+
+pub fn Group.id(self) -> Text { id_of(@anchor.stat()) }
+fn id_of(stat: system.Stat) -> Text { "{stat.device}:{stat.inode}" }
+
+// Fails unless the path leads to the group that has this id.
+pub fn Group.check_id(self, id: Str) {
+  there = io.stat("{@top}/{recovery_lock}")
+  if @id() != id or there.map(id_of) != id {
+    fail error.other("the group in {@top.display()} was removed or replaced while in use")
+  }
 }
 
 // The ledger is replaced in one step, so reading it takes no lock.
 pub fn Group.read(self) -> Ledger {
-  saved = io.read(@ledger_file()) catch io.Error { reason: :missing, .. } { fail @missing() }
+  saved = @folder.read(ledger_file) catch io.Error { reason: :missing, .. } {
+    @check_id(@id())
+    fail missing(@top)
+  }
 
+  @check_id(@id())
   decode(saved) catch e {
-    fail error.other("{@ledger_file().display()} is damaged: {e}")
+    fail error.other("{@folder.name_of(ledger_file)} is damaged: {e}")
   }
 }
 
@@ -70,9 +100,9 @@ fn decode(saved: [u8]) -> Ledger {
 }
 
 fn Group.write(self, ledger: Ledger) {
-  claim if succeeds { io.save(durable: true) returned _ }
+  claim if succeeds { io.Folder.save(durable: true) returned _ }
 
-  io.save(@ledger_file(), encode(ledger))
+  @folder.save(ledger_file, encode(ledger))
 }
 
 pub fn Group.find(self, name: Str) -> Size {
@@ -81,18 +111,22 @@ pub fn Group.find(self, name: Str) -> Size {
 
 // Shows that a solver is alive, until every copy of the lock is closed. The kernel does that
 // however their processes end, so there's no heartbeat to miss and no process id to be reused.
-pub fn Group.hold_alive_lock(self, name: Str) -> io.Lock {
+pub fn Group.hold_alive_lock(self, name: Str) -> io.File {
+  file = @folder.open_to_write(alive_lock(name))
+
   // The wait outlasts a look by `find_crashed`, and the dying processes of an earlier run.
-  io.lock(@alive_lock(name), 2s) catch io.Error { reason: :busy, .. } {
+  file.lock(2s) catch io.Error { reason: :busy, .. } {
     fail error.other("{unquoted_line(name)} is already running")
   }
+
+  file
 }
 
 fn Group.find_crashed(self, ledger: Ledger) -> List<Size> {
   var crashed = List<Size>()
   for solver in 0..ledger.solvers.size {
     if not ledger.is_running(solver) { continue }
-    file = io.open(@alive_lock(ledger.name(solver)))
+    file = @folder.open(alive_lock(ledger.name(solver)))
     file.lock(0s, shared: true) catch io.Error { reason: :busy, .. } { continue }
     crashed.push(solver)
   }
@@ -102,7 +136,7 @@ fn Group.find_crashed(self, ledger: Ledger) -> List<Size> {
 
 // Returns the ledger and the solvers whose crashes it doesn't show yet, and changes nothing.
 pub fn Group.inspect(self) -> (Ledger, List<Size>) {
-  lock = io.open(@recovery_lock()) catch io.Error { reason: :missing, .. } { fail @missing() }
+  lock = @folder.open(recovery_lock)
   lock.lock(shared: true)
   ledger = @read()
   crashed = @find_crashed(ledger)
@@ -112,10 +146,7 @@ pub fn Group.inspect(self) -> (Ledger, List<Size>) {
 // Passes `work` the ledger, under the recovery lock. Whichever process takes that lock first
 // recovers from any crash that it finds, so nothing new is built on a dead attempt.
 fn Group.take_turn<T: Owned, E>(self, work: fn(edit Ledger) -> T fails E) -> T {
-  lock = io.open_to_write(@recovery_lock(), create: false) catch io.Error { reason: :missing, .. } {
-    fail @missing()
-  }
-
+  lock = @folder.open_to_write(recovery_lock, create: false)
   lock.lock()
   var ledger = @read()
   crashed = @find_crashed(ledger)

@@ -63,7 +63,7 @@ fn print_status(group: Group) {
 }
 
 fn supervise(run: Run) {
-  group = Group { top: run.group.path() }
+  group = Group.open(run.group.path())
   command = exec.any_program(run.program.setting(), run.arguments)
 
   // A signal stops the solver. To the others that's a crash, which they see from its lock.
@@ -76,14 +76,14 @@ fn supervise(run: Run) {
 
 fn carry_out(request: Request) -> u8 {
   match request {
-    :init(folder, names) => Group { top: folder.path() }.create(names)
+    :init(folder, names) => Group.create(folder.path(), names)
     :run(run) => supervise(run)
     :recover(folder) => {
-      group = Group { top: folder.path() }
+      group = Group.open(folder.path())
       group.recover([])
       print_status(group)
     }
-    :status(folder) => print_status(Group { top: folder.path() })
+    :status(folder) => print_status(Group.open(folder.path()))
     :send(receiver, file) => {
       (group, attempt) = environment.caller()
       group.send(attempt, group.find(receiver), file.path())

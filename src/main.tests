@@ -118,7 +118,10 @@ test "a solver that's stopped along with its supervisor is found by its lock" {
 
 // A command line as one of the solver's attempts would run it.
 fn from(solver: Str, command: Str, attempt: Int = 1) -> Text {
-  "TOGETHER_GROUP=bridge TOGETHER_SOLVER={solver} TOGETHER_ATTEMPT={attempt} {command}"
+  id = Exec.start_settings[0].env.first_where(variable => variable.name == "TOGETHER_GROUP_ID")
+    else panic("a supervisor tells its solver which group it's in")
+  group = "TOGETHER_GROUP=bridge TOGETHER_GROUP_ID={id.value}"
+  "{group} TOGETHER_SOLVER={solver} TOGETHER_ATTEMPT={attempt} {command}"
 }
 
 fn send(sender: Str, receiver: Str, text: Str, attempt: Int = 1) {
@@ -330,7 +333,7 @@ test "a send that's interrupted arrives whole or not at all" {
   })
 }
 
-const most_file_operations = 80  // Those of the supervisors that it wakes count too.
+const most_file_operations = 120  // Those of the supervisors that it wakes count too.
 
 // Starts a command, and does `meanwhile` just before one of its file operations. The test runs once
 // for each of them. Returns the command, which has ended.

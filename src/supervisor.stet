@@ -12,7 +12,7 @@ import ./report
 // How long a solver has to clean up, between SIGTERM and SIGKILL.
 pub const grace = 5s
 
-type Supervisor { group: read Group, name: Str, command: read Command, alive: io.Lock }
+type Supervisor { group: read Group, name: Str, command: read Command, alive: io.File }
 type Outcome = finished | crashed | stopped
 
 // Returns when the solver has finished for good, or this task is canceled.
@@ -111,7 +111,7 @@ fn Supervisor.run_attempt(self, launch: Launch) -> Outcome {
 }
 
 fn Supervisor.start_program(self, launch: Launch) -> exec.Child {
-  alive = match Exec.from_file(@alive.file, 0) {
+  alive = match Exec.from_file(@alive.handle, 0) {
     :ok(descriptor) => descriptor
     :failed(reason) => fail error.other("can't pass {unquoted_line(@name)} its lock: {reason}")
   }

@@ -26,16 +26,16 @@ fn Group.sweep(self, ledger: Ledger) {
   }
 
   messages = Set.of(ledger.needed_messages().map(message => message_name(ledger, message)))
-  for path in unneeded("{@top}/checkpoints", checkpoints) + unneeded("{@top}/messages", messages) {
-    io.remove_tree(path, durable: false)
+  for path in @unneeded("checkpoints", checkpoints) + @unneeded("messages", messages) {
+    @folder.remove_tree(path, durable: false)
   }
 
-  for path in unneeded("{@top}/attempts", attempts) { remove_unless_in_use(path) }
+  for path in @unneeded("attempts", attempts) { @remove_unless_in_use(path) }
 }
 
-fn unneeded(folder: Path, needed: Set<Text>) -> List<Path> {
-  var paths = List<Path>()
-  for name in io.list_names(folder) {
+fn Group.unneeded(self, folder: Str, needed: Set<Text>) -> List<Text> {
+  var paths = List<Text>()
+  for name in @folder.list_names(folder) {
     if not needed.has(name) { paths.push("{folder}/{name}") }
   }
 
@@ -45,16 +45,16 @@ fn unneeded(folder: Path, needed: Set<Text>) -> List<Path> {
 // A solver runs on for a moment after it's rolled back, and may still be reading its checkpoint.
 // While this lock is held, sweeps leave the attempt's folder alone.
 pub fn Group.hold_folder(self, attempt: Attempt) -> io.Lock {
-  io.lock("{@attempt_folder(@read(), attempt)}/")
+  @folder.subfolder(attempt_folder(@read(), attempt)).lock()
 }
 
 // Nothing in an abandoned attempt's folder counts, and a later sweep removes what this leaves.
-fn remove_unless_in_use(path: Path) {
-  _lock: io.Lock? = some(io.lock("{path}/", 0s)) catch e {
+fn Group.remove_unless_in_use(self, path: Str) {
+  _lock: io.Lock? = some(@folder.subfolder(path).lock(0s)) catch e {
     if e.reason is :busy { return }
     none  // What can't be locked, such as a stray file, is nobody's folder.
   }
 
   // A command that doesn't know of the rollback yet may add a file meanwhile.
-  io.remove_tree(path, durable: false) catch io.Error { reason: :not_empty, .. } {}
+  @folder.remove_tree(path, durable: false) catch io.Error { reason: :not_empty, .. } {}
 }
