@@ -7,7 +7,8 @@ import tasks
 import unix
 import server/scenarios {
   CommandResult, HostProcess, becomes_true, check_all_or_nothing, check_concurrent, checkpoint,
-  main_host, power_loss, read_file, run_command, set_disk_fault, start_command, wait, write_file,
+  main_host, power_loss, read_file, remove_file, run_command, set_disk_fault, start_command, wait,
+  write_file,
 }
 import ./model { Model }
 
@@ -159,6 +160,18 @@ test "a solver's command is refused if it can't count" {
     expect_refusal(from("deck", "save state", 2), 5, "this attempt is over")
     expect_refusal(from("deck", "save missing"), 1, "no such file")
     expect_refusal(from("deck", "send pier state"), 1, "no solver named pier")
+  })
+}
+
+test "init refuses a group that has lost its ledger, and still has a checkpoint" {
+  with_bridge(() => {
+    deck = start_solver("deck")
+    save("deck", "loaded")
+    kill_solver(deck)
+    remove_file("bridge/ledger.json")
+    expect_refusal("init bridge deck", 1, "has lost its ledger")
+    _ = run_command("run bridge deck -- brief")
+    expect read_file("bridge/checkpoints/deck.1") == "loaded"
   })
 }
 
