@@ -285,6 +285,27 @@ test "files go as soon as a save makes them unneeded" {
   })
 }
 
+test "whichever of its own files a group loses, init never leads to the loss of its work" {
+  with_bridge(() => {
+    _ = entangle()
+    power_loss()
+    expect run_command("recover bridge").exit_code == 0
+
+    // It's left with just checkpoints, or just a message.
+    (kept, lost) = each(("checkpoints", "messages"), ("messages", "checkpoints"))
+    main_host().edit_disk(disk => disk.files.retain((path, _) => not path.contains(lost)))
+    work = stamps_in(kept).sorted()
+    expect not work.is_empty()
+    for file in [".together", "ledger.json", "recovery.lock", "alive/deck"] {
+      if each(true, false) { remove_file("bridge/{file}") }
+    }
+
+    expect run_command("init bridge deck cable wind").exit_code == 1
+    _ = run_command("recover bridge")
+    expect stamps_in(kept).sorted() == work
+  })
+}
+
 // Cuts the power, starts every solver again, and returns their checkpoints and cable's messages.
 fn state_after_power_cut() -> Text {
   power_loss()
