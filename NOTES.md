@@ -14,7 +14,7 @@
 6. A kill or a power cut at any moment, even during a recovery, leaves a group that can carry on.
 
 ## Other rules
-- `init` needs a new or empty folder, and fixes the group's solvers for good. A name is 1 to 100 ASCII letters, digits, `-` or `_`, so that two fit in a file's name.
+- `init` needs a new or empty folder, and fixes the group's solvers for good. It refuses a group that has lost its ledger, since the next sweep would remove its checkpoints. A name is 1 to 100 ASCII letters, digits, `-` or `_`, so that two fit in a file's name.
 - Anything in the group's checkpoints/, messages/ or attempts/ that isn't needed is removed at each start, save, finish and recovery. That includes the last checkpoint of a solver that has finished for good, so a solver syncs its results elsewhere before it exits. An abandoned attempt keeps its folder, and so its copy of the checkpoint, until it has stopped.
 - A solver that has finished still goes back if it used an abandoned message, and so does any solver that `receive` told of its end.
 - A solver is stopped by SIGTERM, and SIGKILL 5 s later. Whatever it leaves running when it exits is killed, and a line on standard error says so.

@@ -53,6 +53,13 @@ pub fn Group.create(top: Path, names: [Name]) {
     group.folder.make_folders(folder)
   }
 
+  // An interrupted init leaves these empty, so anything in them is an earlier group's work.
+  for folder in ["attempts", "checkpoints", "messages"] {
+    if not group.folder.list_names(folder).is_empty() {
+      fail error.other("{top.display()} has a group that has lost its ledger: use another folder")
+    }
+  }
+
   for name in names { _ = group.folder.open_to_write(alive_lock(name)) }
   group.write(Ledger.new(names))
 }
