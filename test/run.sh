@@ -153,6 +153,22 @@ expect_text out 'deck: in attempt 1'
 kill $!
 expect_exit 143 wait $!
 
+# A recovery whose report nobody is reading, as under a pager, holds nobody else up.
+together init paged deck cable
+together run paged deck -- sh -c ': > paged_started; sleep 60' 2> log &
+wait_for_file paged_started
+kill $!
+expect_exit 143 wait $!
+mkfifo pager
+exec 4<> pager
+dd if=/dev/zero of=pager bs=1 oflag=nonblock 2> log || true  # This ends once the pipe is full.
+cp paged/ledger.json crashed.json
+timeout 100 together recover paged 2> pager 4<&- &
+expect_exit 0 timeout 60 sh -c 'while cmp -s paged/ledger.json crashed.json; do sleep 0.1; done'
+expect_exit 0 timeout 20 together run paged cable -- true
+kill $!
+exec 4<&-
+
 together init typo deck
 expect_exit 1 together run typo deck -- ./missing
 expect_text err "can't start deck: no such file or folder"
