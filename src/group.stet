@@ -153,6 +153,11 @@ pub fn Group.inspect(self) -> (Ledger, List<Size>) {
 // Passes `work` the ledger, under the recovery lock. Whichever process takes that lock first
 // recovers from any crash that it finds, so nothing new is built on a dead attempt.
 fn Group.take_turn<T: Owned, E>(self, work: fn(edit Ledger) -> T fails E) -> T {
+  // A print blocks if nobody is reading, and would then hold up the whole group. Waiting for a lock
+  // may print, but nobody waits for one while they have this one.
+  claim never uses Log except [io.File.lock, io.Folder.lock]
+  claim never uses Stdout
+
   lock = @folder.open_to_write(recovery_lock, create: false)
   lock.lock()
   var ledger = @read()
