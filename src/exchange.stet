@@ -66,7 +66,7 @@ fn Group.count(self, ledger: Ledger) {
 
 pub fn Group.send(self, attempt: Attempt, receiver: Size, source: Path) {
   draft = @draft(attempt, source)
-  @take_turn((edit ledger) => {
+  @take_turn((edit ledger, edit _news) => {
     // The ledger never names a file that a power cut could take away.
     claim before Group.write { io.Folder.rename(durable: true) returned _ }
 
@@ -78,12 +78,12 @@ pub fn Group.send(self, attempt: Attempt, receiver: Size, source: Path) {
 
 pub fn Group.save(self, attempt: Attempt, source: Path) {
   draft = @draft(attempt, source)
-  @take_turn((edit ledger) => {
+  @take_turn((edit ledger, edit news) => {
     claim before Group.write { io.Folder.rename(durable: true) returned _ }
 
     number = ledger.save(attempt)
     @folder.rename(draft, checkpoint_file(ledger, attempt.solver, number))
-    @write_and_sweep(edit ledger)
+    @write_and_sweep(edit ledger, edit news)
   })
 }
 
@@ -105,7 +105,7 @@ pub fn Group.receive(self, attempt: Attempt, sender: Size, limit: Duration) -> A
 // The message is counted before the solver sees any of it, so a solver never knows more than the
 // ledger says.
 fn Group.receive_now(self, attempt: Attempt, sender: Size) -> Arrival {
-  @take_turn((edit ledger) => {
+  @take_turn((edit ledger, edit _news) => {
     claim if succeeds and result is not :nothing { Group.write returned _ }
 
     arrival: Arrival = match ledger.receive(attempt, sender) {
@@ -123,7 +123,7 @@ fn Group.receive_now(self, attempt: Attempt, sender: Size) -> Arrival {
 pub data Launch { attempt: Attempt, from: Mark, checkpoint: Path? }
 
 pub fn Group.start(self, solver: Size) -> Launch {
-  (attempt, from, folder, saved) = @take_turn((edit ledger) => {
+  (attempt, from, folder, saved) = @take_turn((edit ledger, edit news) => {
     mark = ledger.position(solver).mark
 
     // Only this solver's own supervisor starts or finishes it, and that has seen it waiting.
@@ -139,7 +139,7 @@ pub fn Group.start(self, solver: Size) -> Launch {
 
     started = ledger.start(solver)
     @folder.make_folders(attempt_folder(ledger, started), durable: false)
-    @write_and_sweep(edit ledger)  // The last attempt's folder is free now.
+    @write_and_sweep(edit ledger, edit news)  // The last attempt's folder is free now.
     (started, mark, attempt_folder(ledger, started), file)
   })
 

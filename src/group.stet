@@ -150,11 +150,29 @@ pub fn Group.inspect(self) -> (Ledger, List<Size>) {
   (ledger, crashed)
 }
 
+// What a turn has to report, once it has let go of the recovery lock.
+type News = List<Text>
+
 // Passes `work` the ledger, under the recovery lock. Whichever process takes that lock first
 // recovers from any crash that it finds, so nothing new is built on a dead attempt.
-fn Group.take_turn<T: Owned, E>(self, work: fn(edit Ledger) -> T fails E) -> T {
+fn Group.take_turn<T: Owned, E>(self, work: fn(edit Ledger, edit News) -> T fails E) -> T {
+  loop {
+    var news: News = []
+    outcome = @recover_or_work(edit news, work)
+    for text in news { Log.line("together: {unquoted_line(text)}") }
+    if take outcome is some(done) { return done }
+  }
+}
+
+// Returns none if it had to recover. That's a turn of its own, so it's reported even if `work`
+// fails.
+fn Group.recover_or_work<T: Owned, E>(
+  self,
+  edit news: News,
+  work: fn(edit Ledger, edit News) -> T fails E,
+) -> T? {
   // A print blocks if nobody is reading, and would then hold up the whole group. Waiting for a lock
-  // may print, but nobody waits for one while they have this one.
+  // may print, but under this lock the others are only tried.
   claim never uses Log except [io.File.lock, io.Folder.lock]
   claim never uses Stdout
 
@@ -162,34 +180,34 @@ fn Group.take_turn<T: Owned, E>(self, work: fn(edit Ledger) -> T fails E) -> T {
   lock.lock()
   var ledger = @read()
   crashed = @find_crashed(ledger)
-  if not crashed.is_empty() { @roll_back(edit ledger, crashed) }
-  work(edit ledger)
+  if crashed.is_empty() { return some(work(edit ledger, edit news)) }
+  @roll_back(edit ledger, edit news, crashed)
+  none
 }
 
 // The whole recovery is this one write, so a crash can't leave half of it done.
-fn Group.roll_back(self, edit ledger: Ledger, crashed: [Size]) {
-  lines = report.plan_lines(ledger, ledger.plan(crashed))
+fn Group.roll_back(self, edit ledger: Ledger, edit news: News, crashed: [Size]) {
+  news += report.plan_lines(ledger, ledger.plan(crashed))
   ledger.recover(crashed)
-  @write_and_sweep(edit ledger)
-  for text in lines { Log.line("together: {unquoted_line(text)}") }
+  @write_and_sweep(edit ledger, edit news)
 }
 
 // Recovers from the crashes that can be seen, and from those of `crashed`.
 pub fn Group.recover(self, crashed: [Size]) {
-  @take_turn((edit ledger) => @roll_back(edit ledger, crashed))
+  @take_turn((edit ledger, edit news) => @roll_back(edit ledger, edit news, crashed))
 }
 
 // Fails with AttemptIsOver if the attempt had already been rolled back.
 pub fn Group.report_crash(self, attempt: Attempt) {
-  @take_turn((edit ledger) => {
+  @take_turn((edit ledger, edit news) => {
     if not ledger.is_current(attempt) { fail AttemptIsOver {} }
-    @roll_back(edit ledger, [attempt.solver])
+    @roll_back(edit ledger, edit news, [attempt.solver])
   })
 }
 
 pub fn Group.finish(self, attempt: Attempt) {
-  @take_turn((edit ledger) => {
+  @take_turn((edit ledger, edit news) => {
     ledger.finish(attempt)
-    @write_and_sweep(edit ledger)
+    @write_and_sweep(edit ledger, edit news)
   })
 }

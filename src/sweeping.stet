@@ -3,14 +3,12 @@ part of group
 
 // The ledger forgets first, and the files go once that's on the disk. So a crash in between leaves
 // only files that don't count, and the next sweep removes them.
-fn Group.write_and_sweep(self, edit ledger: Ledger) {
+fn Group.write_and_sweep(self, edit ledger: Ledger, edit news: News) {
   claim before Group.sweep(_, swept) { last Group.write(_, swept) returned _ }
 
   ledger.clear_unneeded()
   @write(ledger)
-  @sweep(ledger) catch e {
-    Log.line("together: some unneeded files are left for now: {e}")
-  }
+  @sweep(ledger) catch e { news.push("some unneeded files are left for now: {e}") }
 }
 
 fn Group.sweep(self, ledger: Ledger) {
