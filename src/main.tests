@@ -740,3 +740,77 @@ test "the files, deliveries and restarts agree with the model" (seed: u64) {
     expect since.log_lines().filter(text => not usual.any(words => text.contains(words))) == []
   })
 }
+
+fn stored(file: Str) -> Text { read_file("bridge/{file}") else panic("{file} is kept") }
+
+fn expect_damaged(command: Str, file: Str) { expect_refusal(command, 1, "{file}\" is damaged") }
+
+test "a damaged checkpoint starts no attempt, until it's put back" {
+  with_bridge(() => {
+    deck = start_solver("deck")
+    save("deck", "load-1250")
+    sound = stored("checkpoints/deck.1")
+    write_file("bridge/checkpoints/deck.1", sound.first_bytes(each(sound.size - 2, 0)))
+    kill_solver(deck)
+
+    expect_damaged("run bridge deck -- brief", "checkpoints/deck.1")
+    expect Exec.calls.size == 1
+    expect status().starts_with("deck: waiting at checkpoint 1; checkpoints kept: 1\n")
+
+    write_file("bridge/checkpoints/deck.1", sound)
+    expect start_solver("deck").stderr() == "together: deck starts attempt 2 from checkpoint 1\n"
+    expect stored("attempts/deck.2/checkpoint") == "load-1250"
+  })
+}
+
+test "a damaged message is neither printed nor counted, until it's put back" {
+  with_bridge(() => {
+    _ = start_solver("deck")
+    for text in ["load-1250", "load-7250"] { send("deck", "deck", text) }
+    write_file("empty", "")
+    expect run_command(from("deck", "send deck empty")) == CommandResult {}
+
+    first = "messages/deck.deck.1.1"
+    sound = stored(first)
+    write_file("bridge/{first}", each(stored("messages/deck.deck.2.1"), sound.replace("5", "6")))
+    expect_damaged(from("deck", "receive deck"), first)
+
+    write_file("bridge/{first}", sound)
+    for text in ["load-1250", "load-7250", "", "exit 3"] { expect next("deck", "deck") == text }
+  })
+}
+
+// The program left this before it kept checksums. The solver had sent itself a message, and saved.
+fn write_old_group() {
+  solvers = `"solvers":[{"name":"a","checkpoints_saved":1,"attempts":[[0]]}]`
+  timelines = `"timelines":[[{"mark":{"checkpoint":1},"sent":[1],"received":[0]}]]`
+  write_file(
+    "bridge/ledger.json",
+    `{"crc32":4197815583,"ledger":{` + "{solvers},{timelines}" + `}}`,
+  )
+  write_file("bridge/.together", "a group of solvers")
+  for lock in ["recovery.lock", "alive/a"] { write_file("bridge/{lock}", "") }
+  write_file("bridge/checkpoints/a.1", "state")
+  write_file("bridge/messages/a.a.1.1", "old")
+  main_host().run_function(() => io.make_folders("bridge/attempts") catch e { panic("{e}") })
+}
+
+test "a group from before checksums carries on, and its new files are checked" {
+  with_machine(() => {
+    Exec.register("idle", Script { steps: [:sleep(24h)] })
+    write_old_group()
+    a = start_solver("a")
+    expect a.stderr() == "together: a starts attempt 2 from checkpoint 1\n"
+    expect stored("attempts/a.2/checkpoint") == "state"
+    send("a", "a", "new", 2)
+    expect next("a", "a", 2) == "old"
+
+    write_file("bridge/messages/a.a.2.2", each("now", "old", ""))
+    expect_damaged(from("a", "receive a", 2), "messages/a.a.2.2")
+
+    save("a", "later", 2)
+    write_file("bridge/checkpoints/a.2", "state")
+    kill_solver(a)
+    expect_damaged("run bridge a -- idle", "checkpoints/a.2")
+  })
+}
