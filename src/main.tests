@@ -7,8 +7,8 @@ import tasks
 import unix
 import server/scenarios {
   CommandResult, HostProcess, becomes_true, check_all_or_nothing, check_concurrent, checkpoint,
-  main_host, power_loss, read_file, remove_file, run_command, set_disk_fault, start_command, wait,
-  write_file,
+  main_host, power_loss, read_file, read_file_bytes, remove_file, run_command, set_disk_fault,
+  start_command, wait, write_file,
 }
 import ./model { Model }
 
@@ -812,5 +812,99 @@ test "a group from before checksums carries on, and its new files are checked" {
     write_file("bridge/checkpoints/a.2", "state")
     kill_solver(a)
     expect_damaged("run bridge a -- idle", "checkpoints/a.2")
+  })
+}
+
+type Damage = flip(at: Size, bit: Bit) | cut(Size) | grow(List<u8>) | overwrite
+type Bit = Int where 0 <= it < 8
+
+// The result may be the same as `sound`. `other` is what another stored file holds.
+fn Damage.done_to(self, sound: [u8], other: [u8]) -> List<u8> {
+  var bytes = copy sound
+  match self {
+    :flip(at, bit) => if not bytes.is_empty() { bytes[at % sound.size] ^= u8(1 << bit) }
+    :cut(size) => bytes.truncate(size % (sound.size + 1))
+    :grow(more) => bytes.extend(more)
+    :overwrite => bytes = copy other
+  }
+
+  bytes
+}
+
+test "whatever becomes of a stored file, a solver gets the right bytes or an error" (
+  right: List<u8>,
+  other: List<u8>,
+  damage: Damage,
+) {
+  with_bridge(() => {
+    deck = start_solver("deck")
+    write_file("right", right)
+    write_file("other", other)
+    for command in ["send deck right", "send deck other", "save right"] {
+      expect run_command(from("deck", command)) == CommandResult {}
+    }
+
+    (message, checkpoint_file) = ("messages/deck.deck.1.1", "checkpoints/deck.1")
+    neighbor = read_file_bytes("bridge/messages/deck.deck.2.1") else panic("it's owed")
+    is_sound = damage.done_to(right, other) == right
+    for file in [message, checkpoint_file] {
+      sound = read_file_bytes("bridge/{file}") else panic("it's needed")
+      write_file("bridge/{file}", damage.done_to(sound, neighbor))
+    }
+
+    if is_sound {
+      receiving = start_command(from("deck", "receive deck"))
+      expect receiving.wait_for_exit(1s) == 0 and receiving.stdout_bytes() == right
+      kill_solver(deck)
+      _ = start_solver("deck")
+      expect read_file_bytes("bridge/attempts/deck.2/checkpoint") == right
+    } else {
+      expect_damaged(from("deck", "receive deck"), message)
+      kill_solver(deck)
+      expect_damaged("run bridge deck -- brief", checkpoint_file)
+    }
+  })
+}
+
+// Changes a file where it lies, so that a command which has it open sees that too.
+fn scribble_on(file: Path) {
+  main_host().run_function(() => io.open_to_write(file).write_at(0, "X") catch e { panic("{e}") })
+}
+
+test "a message that's damaged at any step of its receive is never passed off as sound" {
+  with_bridge(() => {
+    _ = start_solver("deck")
+    send("deck", "deck", "load")
+    receiving =
+      at_each_step(from("deck", "receive deck"), _ => scribble_on("bridge/messages/deck.deck.1.1"))
+    expect (receiving.exit_code() == 0 and receiving.stdout() == "load")
+      or (receiving.exit_code() == 1 and receiving.stderr().contains("is damaged"))
+  })
+}
+
+const most_start_operations = 250
+
+test "a checkpoint that's damaged at any step of a start is never handed to the solver" {
+  with_bridge(() => {
+    deck = start_solver("deck")
+    save("deck", "loaded")
+    kill_solver(deck)
+    expect run_command("recover bridge").exit_code == 0
+
+    operation = each(1..=most_start_operations)
+    running = start_command("run bridge deck -- idle")
+    (_, reached) = sim.pause_at_file_operation(
+      operation,
+      1m,
+      () => becomes_true(1m, () => not running.stderr().is_empty()),
+      _ => scribble_on("bridge/checkpoints/deck.1"),
+    )
+
+    if operation == most_start_operations { expect reached is none }
+    if Exec.calls.size == 1 {
+      expect running.wait_for_exit(1s) == 1 and running.stderr().contains("is damaged")
+    } else {
+      expect stored("attempts/deck.2/checkpoint") == "loaded"
+    }
   })
 }
