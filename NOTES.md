@@ -1,10 +1,6 @@
 # Notes
 
 ## Open questions
-- SPEC.md doesn't say how a solver is told to go back. Here each solver runs under a supervisor, which stops it and starts it again from the checkpoint. Can every solver be restarted like that, and run a command to send, receive and save?
-- SPEC.md doesn't say where the solvers run. Here they share one folder on one Linux machine, as one user. A network file system hasn't been tried.
-- Should a checkpoint be kept in case another is damaged? Here "can never be needed" assumes that synced files last, so there's no spare.
-- Should checkpoints and messages have checksums? One that's cut short or changed on the disk is handed to the solver with no warning. A checksum would catch that, but would change how they're stored.
 - Should a save be refused when it may not match the counts? A solver that saves after a failed receive loses that message, and one that sends while its save is still copying sends that message again after a crash. README.md forbids both, and nothing enforces it. Refusing would also stop a solver that reads only the start of a long message, or that saves in the background.
 - Should messages to a solver that's done be cleared, or refused? Here they're kept for good, and `status` shows them as owed, so a sender that carries on can fill the disk.
 
@@ -15,10 +11,12 @@
 4. Every message that's still owed is delivered, once and in order.
 5. A checkpoint or a message is cleared only if no recovery can ever need it.
 6. A kill or a power cut at any moment, even during a recovery, leaves a group that can carry on.
+7. A solver is handed exactly the bytes that were sent or saved, or an error. Only files from before the group kept checksums go unchecked.
 
 ## Other rules
+- Solvers run under the supervisor, on one machine, as one user.
 - `init` needs a new or empty folder, and fixes the group's solvers for good. It refuses a group that has lost its ledger, since the next sweep would remove its checkpoints. A name is 1 to 100 ASCII letters, digits, `-` or `_`, so that two fit in a file's name.
-- Anything in the group's checkpoints/, messages/ or attempts/ that isn't needed is removed at each start, save, finish and recovery. That includes the last checkpoint of a solver that has finished for good, so a solver syncs its results elsewhere before it exits. An abandoned attempt keeps its folder, and so its copy of the checkpoint, until it has stopped.
+- Anything in the group's checkpoints/, messages/, checksums/ or attempts/ that isn't needed is removed at each start, save, finish and recovery. That includes the last checkpoint of a solver that has finished for good, so a solver syncs its results elsewhere before it exits. An abandoned attempt keeps its folder, and so its copy of the checkpoint, until it has stopped.
 - A solver that has finished still goes back if it used an abandoned message, and so does any solver that `receive` told of its end.
 - A solver is stopped by SIGTERM, and SIGKILL 5 s later. Whatever it leaves running when it exits is killed, and a line on standard error says so. That's the job of its parent process, `stet-exec`. If that is killed, the solver's children outlive it, and may run beside the next attempt.
 - A command waits as long as it takes for recovery.lock, and says so on standard error after 10 s.
@@ -26,4 +24,5 @@
 - A solver gets no standard input, since that couldn't be replayed. Its descriptor 3 is its lock, which it may close but mustn't unlock.
 - `send` and `save` take only a regular file, because a pipe looks complete even if its writer died.
 - If a group's folder is removed, moved or replaced, or the link that `run` was given comes to lead elsewhere, that `run` and its solver's commands stop with an error. They leave the group that's now there alone.
-- A missing checkpoint or message, or a damaged ledger, is an error, and is never skipped.
+- A checkpoint, message or ledger that's missing or damaged is an error, and is never skipped. No spare checkpoint is kept.
+- A file whose entry in checksums/ is lost counts as damaged. One that's damaged after it was checked, while it's being handed over, is still an error, but by then the receive has counted or the attempt has begun.

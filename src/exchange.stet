@@ -1,7 +1,8 @@
 // What a running solver does with the folder: it sends, receives and saves.
 //
 // A file is put in its place before the ledger names it, and never changes afterward. The slow
-// copying is done outside the recovery lock, so that a large file holds nobody else up.
+// copying and checking are done outside the recovery lock, so that a large file holds nobody else
+// up.
 part of group
 
 fn message_file(ledger: Ledger, message: Message) -> Text {
@@ -29,8 +30,10 @@ fn Group.path_of(self, file: Str) -> Path {
   @top.inside(file) else panic("a group's own files are inside its folder")
 }
 
+data Draft { file: Text, checksum: u64 }
+
 // Copies a solver's file into its attempt's folder, from where a rename can put it in its place.
-fn Group.draft(self, attempt: Attempt, source: Path) -> Text {
+fn Group.draft(self, attempt: Attempt, source: Path) -> Draft {
   draft = "{attempt_folder(@read(), attempt)}/draft.{codec.hex(Random.bytes(16))}"
 
   @unless_over(attempt, () => {
@@ -40,9 +43,8 @@ fn Group.draft(self, attempt: Attempt, source: Path) -> Text {
     // A sync during the copy would warn of lost data if a recovery had removed the folder. The
     // rename syncs too, but this spares it the slow part, which it would do under the lock.
     @folder.sync(draft)
+    Draft { file: draft, checksum: checksum_of(@folder.open(draft)) }
   })
-
-  draft
 }
 
 // Does work in an attempt's folder, which a recovery may take away at any time. If that's why the
@@ -68,10 +70,10 @@ pub fn Group.send(self, attempt: Attempt, receiver: Size, source: Path) {
   draft = @draft(attempt, source)
   @take_turn((edit ledger, edit _news) => {
     // The ledger never names a file that a power cut could take away.
-    claim before Group.write { io.Folder.rename(durable: true) returned _ }
+    claim before Group.write { Group.store returned _ }
 
     message = ledger.send(attempt, receiver)
-    @folder.rename(draft, message_file(ledger, message))
+    @store(draft, message_file(ledger, message))
     @count(ledger)
   })
 }
@@ -79,21 +81,20 @@ pub fn Group.send(self, attempt: Attempt, receiver: Size, source: Path) {
 pub fn Group.save(self, attempt: Attempt, source: Path) {
   draft = @draft(attempt, source)
   @take_turn((edit ledger, edit news) => {
-    claim before Group.write { io.Folder.rename(durable: true) returned _ }
+    claim before Group.write { Group.store returned _ }
 
     number = ledger.save(attempt)
-    @folder.rename(draft, checkpoint_file(ledger, attempt.solver, number))
+    @store(draft, checkpoint_file(ledger, attempt.solver, number))
     @write_and_sweep(edit ledger, edit news)
   })
 }
 
-// An open file can still be read if a recovery removes it.
-pub type Arrival = message(io.File) | end_of_messages | nothing
+pub type Arrival = message(Checked) | end_of_messages | nothing
 
 pub fn Group.receive(self, attempt: Attempt, sender: Size, limit: Duration) -> Arrival {
   began = Clock.monotonic()
   loop {
-    arrival = @receive_now(attempt, sender)
+    arrival = @receive_now(attempt, sender) else continue
     left = limit - (Clock.monotonic() - began)
     if arrival is not :nothing or left <= 0s { return arrival }
     _ = @wait_until(left, ledger => {
@@ -103,51 +104,75 @@ pub fn Group.receive(self, attempt: Attempt, sender: Size, limit: Duration) -> A
 }
 
 // The message is counted before the solver sees any of it, so a solver never knows more than the
-// ledger says.
-fn Group.receive_now(self, attempt: Attempt, sender: Size) -> Arrival {
-  @take_turn((edit ledger, edit _news) => {
-    claim if succeeds and result is not :nothing { Group.write returned _ }
+// ledger says. Returns none if the next delivery changed while it was being checked.
+fn Group.receive_now(self, attempt: Attempt, sender: Size) -> Arrival? {
+  claim if succeeds and result is some(:message(_) | :end_of_messages) { Group.write returned _ }
 
-    arrival: Arrival = match ledger.receive(attempt, sender) {
-      some(:message(message)) => :message(@folder.open(message_file(ledger, message)))
-      some(:end_of_messages) => :end_of_messages
-      none => return Arrival.nothing
-    }
+  seen = @read()
+  next = seen.next_delivery(sender, attempt.solver)
+  arrival = @open_delivery(seen, next) catch e {
+    if @take_turn((edit ledger, edit _news) => ledger.receive(attempt, sender)) == next { fail e }
+    return none
+  }
 
-    @count(ledger)
-    arrival
+  is_next = @take_turn((edit ledger, edit _news) => {
+    if ledger.receive(attempt, sender) != next { return false }
+    if next is not none { @count(ledger) }
+    true
   })
+
+  if is_next { arrival } else { none }
+}
+
+fn Group.open_delivery(self, ledger: Ledger, delivery: Delivery?) -> Arrival {
+  match delivery else return :nothing {
+    :message(message) =>
+      :message(@open_checked(message_file(ledger, message), ledger.message_has_checksum(message)))
+    :end_of_messages => :end_of_messages
+  }
 }
 
 // `checkpoint` is the attempt's own copy, which the solver may change or move.
 pub data Launch { attempt: Attempt, from: Mark, checkpoint: Path? }
 
-pub fn Group.start(self, solver: Size) -> Launch {
-  (attempt, from, folder, saved) = @take_turn((edit ledger, edit news) => {
-    mark = ledger.position(solver).mark
+// The checkpoint is checked first, so a damaged one starts no attempt. Returns none if the solver
+// was sent further back meanwhile.
+pub fn Group.start(self, solver: Size) -> Launch? {
+  seen = @read()
+  from = seen.position(solver).mark
+  saved = @open_checkpoint(seen, solver) catch e {
+    if @take_turn((edit ledger, edit _news) => ledger.position(solver).mark) == from { fail e }
+    return none
+  }
 
-    // Only this solver's own supervisor starts or finishes it, and that has seen it waiting.
-    if mark is :unsaved | :end {
-      fail error.other("{@folder.name_of(ledger_file)} was changed by something else")
-    }
-
-    file = if mark is :checkpoint(number) {
-      some(@folder.open(checkpoint_file(ledger, solver, number)))
-    } else {
-      none
-    }
-
+  attempt = try @take_turn((edit ledger, edit news) => {
+    if ledger.position(solver).mark != from { return none }
     started = ledger.start(solver)
     @folder.make_folders(attempt_folder(ledger, started), durable: false)
     @write_and_sweep(edit ledger, edit news)  // The last attempt's folder is free now.
-    (started, mark, attempt_folder(ledger, started), file)
+    some(started)
   })
 
   original = saved else return Launch { attempt, from, checkpoint: none }
-  checkpoint = "{folder}/checkpoint"
+  checkpoint = "{attempt_folder(seen, attempt)}/checkpoint"
   @unless_over(attempt, () => {
     @folder.save_with(checkpoint, durable: false, add => original.read_with(piece => add(piece)))
   })
 
   Launch { attempt, from, checkpoint: @path_of(checkpoint) }
+}
+
+// Returns none for a solver that's waiting at the beginning.
+fn Group.open_checkpoint(self, ledger: Ledger, solver: Size) -> Checked? {
+  match ledger.position(solver).mark {
+    :beginning => none
+    :checkpoint(number) => {
+      file = checkpoint_file(ledger, solver, number)
+      @open_checked(file, ledger.checkpoint_has_checksum(solver, number))
+    }
+
+    // Only this solver's own supervisor starts or finishes it, and that has seen it waiting.
+    :unsaved | :end =>
+      fail error.other("{@folder.name_of(ledger_file)} was changed by something else")
+  }
 }

@@ -5,6 +5,7 @@
 //     alive/SOLVER                             locked for as long as that solver is running
 //     checkpoints/SOLVER.NUMBER
 //     messages/SENDER.RECEIVER.NUMBER.ATTEMPT
+//     checksums/NAME.CHECKSUM                  an empty file for each checkpoint and message
 //     attempts/SOLVER.ATTEMPT/                 files that matter only while that attempt runs
 import codec
 import crc
@@ -15,11 +16,12 @@ import io
 import json
 import system { unquoted_line }
 import tasks
-import ./ledger { Attempt, AttemptIsOver, Ledger, Message, Name }
+import xxh
+import ./ledger { Attempt, AttemptIsOver, Delivery, Ledger, Message, Name }
 import ./line { Mark }
 import ./report
 
-part exchange, sweeping, waiting
+part checksums, exchange, sweeping, waiting
 
 // Another group may come to be at the same path, and its attempts have the same numbers. So files
 // are reached through the open folder, and a group is known by its recovery lock's inode. No other
@@ -49,7 +51,7 @@ pub fn Group.create(top: Path, names: [Name]) {
   group = Group.open(top)
   if group.folder.exists(ledger_file) { fail error.other("{top.display()} already has a group") }
 
-  for folder in ["alive", "attempts", "checkpoints", "messages"] {
+  for folder in ["alive", "attempts", "checkpoints", "checksums", "messages"] {
     group.folder.make_folders(folder)
   }
 
@@ -179,6 +181,7 @@ fn Group.recover_or_work<T: Owned, E>(
   lock = @folder.open_to_write(recovery_lock, create: false)
   lock.lock()
   var ledger = @read()
+  @begin_checksums(edit ledger)
   crashed = @find_crashed(ledger)
   if crashed.is_empty() { return some(work(edit ledger, edit news)) }
   @roll_back(edit ledger, edit news, crashed)

@@ -3,7 +3,7 @@
 import json { Json }
 import ./line { Line, Mark, Point, Timeline }
 
-part recovery, clearing, later, lemmas
+part recovery, clearing, later, lemmas, unchecked
 
 // Two names and two numbers have to fit in one file's name, with dots between them.
 pub type Name = Text where is_name(it), "has to be 1 to 100 letters, digits, - or _"
@@ -32,7 +32,12 @@ pub type Delivery = message(Message) | end_of_messages
 // The attempt has finished, crashed or been rolled back, so nothing that it does counts any more.
 pub data AttemptIsOver {}
 
-pub type Ledger { pub readonly solvers: List<Solver>, pub readonly timelines: List<Timeline> }
+pub type Ledger {
+  pub readonly solvers: List<Solver>,
+  pub readonly timelines: List<Timeline>,
+  // This is none until the group keeps checksums, and empty if it always has.
+  unchecked: List<Unchecked>? = none,
+}
   // allow(slow-guard): the rule is about each pair of solvers, and so is the saved data.
   claim @solvers.size == @timelines.size and line.oldest_fit(@timelines)
   // allow(slow-guard): as above.
@@ -138,6 +143,7 @@ pub fn Ledger.new(names: [Name]) -> Ledger {
   Ledger {
     solvers: names.map(name => Solver { name, checkpoints_saved: 0, attempts: [] }),
     timelines: List.filled(names.size, timeline),
+    unchecked: some([]),
   }
 }
 

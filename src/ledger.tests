@@ -174,3 +174,42 @@ test "a solver may need as many checkpoints as there are solvers, and then keeps
     }
   }
 }
+
+type Move = send(to_deck: Bool) | save | crash
+
+// Deck's moves come before and after the group begins to keep checksums.
+test "just the files that were made since checksums began have them" (
+  before: List<Move>,
+  since: List<Move>,
+  was_running: Bool,
+) {
+  var ledger = Ledger { ..bridge(), unchecked: none }, attempt = first(deck)
+  var new_messages = Set<Message>(), new_checkpoints = Set<Size>()
+  for moves in [before, since] {
+    for move in moves {
+      if not ledger.is_running(deck) { attempt = ledger.start(deck) }
+      match move {
+        :send(to_deck) => {
+          message = ledger.send(attempt, if to_deck { deck } else { cable })
+          if ledger.keeps_checksums() { new_messages.add(message) }
+        }
+        :save => {
+          number = ledger.save(attempt)
+          if ledger.keeps_checksums() { new_checkpoints.add(number) }
+        }
+        :crash => ledger.recover([deck])
+      }
+    }
+
+    for message in ledger.needed_messages() {
+      expect ledger.message_has_checksum(message) == new_messages.has(message)
+    }
+
+    for number in ledger.checkpoints(deck) {
+      expect ledger.checkpoint_has_checksum(deck, number) == new_checkpoints.has(number)
+    }
+
+    if not was_running { ledger.recover([deck]) }
+    if not ledger.keeps_checksums() { ledger.begin_checksums() }
+  }
+}

@@ -711,6 +711,7 @@ fn Rehearsal.expect_only_needed_files(self) {
 
   expect stamps_in("checkpoints").sorted() == checkpoints.keys().sorted()
   expect stamps_in("messages").sorted() == messages.keys().sorted()
+  expect stamps_in("checksums").size == checkpoints.size + messages.size
 }
 
 test "the files, deliveries and restarts agree with the model" (seed: u64) {
@@ -884,6 +885,22 @@ test "a message that's damaged at any step of its receive is never passed off as
 
 const most_start_operations = 250
 
+// Runs a solver, and does `meanwhile` just before one of the file operations that lead up to its
+// start. The test runs once for each of them.
+fn at_each_step_of_start(name: Str, meanwhile: fn()) -> HostProcess {
+  operation = each(1..=most_start_operations)
+  process = start_command("run bridge {name} -- idle")
+  (_, reached) = sim.pause_at_file_operation(
+    operation,
+    1m,
+    () => becomes_true(1m, () => not process.stderr().is_empty()),
+    _ => meanwhile(),
+  )
+
+  if operation == most_start_operations { expect reached is none }  // So none was left out.
+  process
+}
+
 test "a checkpoint that's damaged at any step of a start is never handed to the solver" {
   with_bridge(() => {
     deck = start_solver("deck")
@@ -891,20 +908,44 @@ test "a checkpoint that's damaged at any step of a start is never handed to the 
     kill_solver(deck)
     expect run_command("recover bridge").exit_code == 0
 
-    operation = each(1..=most_start_operations)
-    running = start_command("run bridge deck -- idle")
-    (_, reached) = sim.pause_at_file_operation(
-      operation,
-      1m,
-      () => becomes_true(1m, () => not running.stderr().is_empty()),
-      _ => scribble_on("bridge/checkpoints/deck.1"),
-    )
-
-    if operation == most_start_operations { expect reached is none }
+    running = at_each_step_of_start("deck", () => scribble_on("bridge/checkpoints/deck.1"))
     if Exec.calls.size == 1 {
       expect running.wait_for_exit(1s) == 1 and running.stderr().contains("is damaged")
     } else {
       expect stored("attempts/deck.2/checkpoint") == "loaded"
     }
+  })
+}
+
+test "a checkpoint that a recovery abandons while it's being checked raises no false alarm" {
+  set_time_limit(120s)
+  with_bridge(() => {
+    (deck, cable) = (start_solver("deck"), start_solver("cable"))
+    save("cable", "taut")
+    send("deck", "cable", "load")
+    expect next("cable", "deck") == "load"
+    save("cable", "loaded")
+    kill_solver(cable)
+    expect run_command("recover bridge").exit_code == 0
+
+    running = at_each_step_of_start("cable", () => {
+      kill_solver(deck)
+      _ = start_command("recover bridge").wait_for_exit(1s)
+    })
+
+    expect running.wait_for_exit(2s) is none
+    point = if deck.exit_code() is none { 2 } else { 1 }
+    expect running.stderr().ends_with("from checkpoint {point}\n")
+  })
+}
+
+test "a message that a recovery abandons while it's being checked raises no false alarm" {
+  with_bridge(() => {
+    deck = start_solver("deck")
+    send("deck", "deck", "load")
+    kill_solver(deck)
+    since = checkpoint()
+    check_concurrent(from("deck", "receive deck"), "recover bridge", reads: ["status bridge"])
+    expect not since.log_lines().any(text => text.contains("deck.deck.1.1"))
   })
 }

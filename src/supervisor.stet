@@ -25,7 +25,13 @@ pub fn run(group: Group, name: Str, command: Command, restarts: Size) {
 
   var crashes = 0
   while not tasks.is_canceled() and supervisor.needs_attempt(solver) {
-    outcome = supervisor.run_attempt(group.start(solver)) catch AttemptIsOver(_) { :stopped }
+    outcome = {
+      launch = group.start(solver) else continue
+      supervisor.run_attempt(launch)
+    } catch AttemptIsOver(_) {
+      :stopped
+    }
+
     if outcome is :crashed { crashes += 1 }
     if crashes > restarts {
       fail error.other("{unquoted_line(name)} has used up its restarts")

@@ -28,6 +28,12 @@ fn Group.sweep(self, ledger: Ledger) {
     @folder.remove_tree(path, durable: false)
   }
 
+  for name in @folder.list_names("checksums") {
+    (file, _) = name.cut_last('.')
+    if checkpoints.has(file) or messages.has(file) { continue }
+    @folder.remove_tree("checksums/{name}", durable: false)
+  }
+
   for path in @unneeded("attempts", attempts) { @remove_unless_in_use(path) }
 }
 

@@ -78,4 +78,4 @@ grep -q 'goes back' log
 of_kills=': +[0-9]+ Killed |that it left running were killed|"standard output": it.s closed'
 if grep -vxEf "$(dirname "$0")/news.patterns" log | grep -vE "$of_kills"; then exit 1; fi
 
-rmdir bridge/attempts bridge/checkpoints bridge/messages  # Nothing is left in them.
+rmdir bridge/attempts bridge/checkpoints bridge/checksums bridge/messages  # Nothing is left in them.
