@@ -949,3 +949,34 @@ test "a message that a recovery abandons while it's being checked raises no fals
     expect not since.log_lines().any(text => text.contains("deck.deck.1.1"))
   })
 }
+
+// Runs a receive whose output is a closed pipe.
+fn receive_in_vain(receiver: Str, sender: Str, attempt: Int = 1) {
+  receiving = start_command(from(receiver, "receive {sender}", attempt))
+  receiving.close_output()
+  expect receiving.wait_for_exit(1s) == 1
+}
+
+const deck_lost_one = "deck lost deck's message 1: its receive ended before printing all of it\n"
+
+test "a receive that loses its message crashes its attempt, and uses one restart" {
+  with_bridge(() => {
+    restarts = each(0, 1)
+    deck = start_command("run bridge deck --restarts {restarts} -- brief")
+    wait(1s)
+    for text in ["one", "two"] { send("deck", "deck", text) }
+    save("deck", "sent")
+    receive_in_vain("deck", "deck")
+    expect_refusal(from("deck", each("receive deck", "save one", "send cable one")), 5, "is over")
+
+    expect becomes_true(1s, () => deck.stderr().contains(deck_lost_one))
+    if restarts == 0 {
+      expect deck.wait_for_exit(1s) == 1 and deck.stderr().ends_with("used up its restarts\n")
+      expect status().starts_with("deck: waiting at checkpoint 1;")
+    } else {
+      expect becomes_true(1s, () => deck.stderr().ends_with("attempt 2 from checkpoint 1\n"))
+      for text in ["one", "two"] { expect next("deck", "deck", 2) == text }
+      expect deck.wait_for_exit(1m) == 0
+    }
+  })
+}
