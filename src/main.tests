@@ -980,3 +980,45 @@ test "a receive that loses its message crashes its attempt, and uses one restart
     }
   })
 }
+
+// Deck takes no notice of how its receive ended, and saves or just finishes. It must have had the
+// message by the time that it's done.
+fn expect_no_loss(printed: Str) {
+  if each(true, false) { _ = run_command(from("deck", "save load")) }
+  again = next("deck", "deck")
+  wait(12s)
+  if status().starts_with("deck: finished") {
+    expect (printed, again[..]) is ("", "load") | ("load", "exit 3")
+  } else {
+    expect again == "exit 5" and next("deck", "deck", 2) == "load"
+  }
+}
+
+fn with_message_waiting(scene: fn()) {
+  with_bridge(() => {
+    _ = start_solver("deck", "brief")
+    send("deck", "deck", "load")
+    save("deck", "sent")
+    scene()
+  })
+}
+
+test "a receive that's killed or loses its reader at any step loses no message" {
+  set_time_limit(120s)
+  with_message_waiting(() => {
+    is_killed = each(true, false)
+    receiving = at_each_step(from("deck", "receive deck"), process => {
+      if is_killed { process.signal(:kill) } else { process.close_output() }
+    })
+
+    expect_no_loss(receiving.stdout())
+  })
+}
+
+test "a receive on a failing disk loses no message" {
+  set_time_limit(120s)
+  with_message_waiting(() => {
+    outcome = simulate(only: [:error], () => run_command(from("deck", "receive deck")))
+    expect_no_loss(outcome.stdout)
+  })
+}
