@@ -1,7 +1,7 @@
 # Notes
 
 ## Open questions
-- Should a save be refused when it may not match the counts? A solver that saves after a failed receive loses that message, and one that sends while its save is still copying sends that message again after a crash. README.md forbids both, and nothing enforces it. Refusing would also stop a solver that reads only the start of a long message, or that saves in the background.
+- Should a save be refused when it may not match the counts? A solver that sends while its save is still copying sends that message again after a crash.
 - Should messages to a solver that's done be cleared, or refused? Here they're kept for good, and `status` shows them as owed, so a sender that carries on can fill the disk.
 
 ## Rules that must always hold
@@ -12,6 +12,7 @@
 5. A checkpoint or a message is cleared only if no recovery can ever need it.
 6. A kill or a power cut at any moment, even during a recovery, leaves a group that can carry on.
 7. A solver is handed exactly the bytes that were sent or saved, or an error. Only files from before the group kept checksums go unchecked.
+8. Nothing that an attempt does after losing a message ever counts.
 
 ## Other rules
 - Solvers run under the supervisor, on one machine, as one user.
@@ -19,6 +20,7 @@
 - Anything in the group's checkpoints/, messages/, checksums/ or attempts/ that isn't needed is removed at each start, save, finish and recovery. That includes the last checkpoint of a solver that has finished for good, so a solver syncs its results elsewhere before it exits. An abandoned attempt keeps its folder, and so its copy of the checkpoint, until it has stopped.
 - A solver that has finished still goes back if it used an abandoned message, and so does any solver that `receive` told of its end.
 - A solver is stopped by SIGTERM, and SIGKILL 5 s later. Whatever it leaves running when it exits is killed, and a line on standard error says so. That's the job of its parent process, `stet-exec`. If that is killed, the solver's children outlive it, and may run beside the next attempt.
+- A solver that exits while a receive of its own is still printing has lost that message. So has one whose receive is killed just after its last byte, since that looks the same. The supervisor notices a loss within half a second, if no command does first.
 - A command waits as long as it takes for recovery.lock, and says so on standard error after 10 s.
 - SIGINT, SIGTERM or SIGHUP to `run` stops its solver, which counts as a crash for the others. A solver that hangs hasn't crashed.
 - A solver gets no standard input, since that couldn't be replayed. Its descriptor 3 is its lock, which it may close but mustn't unlock.

@@ -45,7 +45,7 @@ fn Group.store(self, draft: Draft, file: Str) {
 
 // A stored file that was found sound, or that has no checksum. It can still be read if a recovery
 // removes it.
-pub type Checked { file: io.File, checksum: u64? }
+type Checked { file: io.File, checksum: u64? }
 
 // This reads the whole file, so it's done outside the recovery lock. A recovery may remove the file
 // or its checksum meanwhile, so a failure means something only if the file is still needed.
@@ -58,7 +58,7 @@ fn Group.open_checked(self, name: Str, has_checksum: Bool) -> Checked {
 }
 
 // Fails at the end if the file has changed since it was checked.
-pub fn Checked.read_with(self, add: fn([u8]) fails io.Error) {
+fn Checked.read_with(self, add: fn([u8]) fails io.Error) {
   found = read_and_sum(@file, add)
   if @checksum is some(expected) and found != expected { fail damaged(@file) }
 }

@@ -89,12 +89,19 @@ pub fn Group.save(self, attempt: Attempt, source: Path) {
   })
 }
 
-pub type Arrival = message(Checked) | end_of_messages | nothing
+pub type Arrival = message | end_of_messages | nothing
 
-pub fn Group.receive(self, attempt: Attempt, sender: Size, limit: Duration) -> Arrival {
+// Passes the sender's next message to `print`, a piece at a time.
+pub fn Group.receive(
+  self,
+  attempt: Attempt,
+  sender: Size,
+  limit: Duration,
+  print: fn([u8]) fails io.Error,
+) -> Arrival {
   began = Clock.monotonic()
   loop {
-    arrival = @receive_now(attempt, sender) else continue
+    arrival = @receive_now(attempt, sender, print) else continue
     left = limit - (Clock.monotonic() - began)
     if arrival is not :nothing or left <= 0s { return arrival }
     _ = @wait_until(left, ledger => {
@@ -103,33 +110,28 @@ pub fn Group.receive(self, attempt: Attempt, sender: Size, limit: Duration) -> A
   }
 }
 
-// The message is counted before the solver sees any of it, so a solver never knows more than the
-// ledger says. Returns none if the next delivery changed while it was being checked.
-fn Group.receive_now(self, attempt: Attempt, sender: Size) -> Arrival? {
-  claim if succeeds and result is some(:message(_) | :end_of_messages) { Group.write returned _ }
+// Returns none if the next delivery changed before this could count it.
+fn Group.receive_now(
+  self,
+  attempt: Attempt,
+  sender: Size,
+  print: fn([u8]) fails io.Error,
+) -> Arrival? {
+  claim if succeeds and result is some(:message | :end_of_messages) { Group.write returned _ }
 
   seen = @read()
-  next = seen.next_delivery(sender, attempt.solver)
-  arrival = @open_delivery(seen, next) catch e {
-    if @take_turn((edit ledger, edit _news) => ledger.receive(attempt, sender)) == next { fail e }
-    return none
+  if seen.next_delivery(sender, attempt.solver) is some(:message(message)) {
+    return if @hand_over(seen, attempt, message, print) { :message } else { none }
   }
 
-  is_next = @take_turn((edit ledger, edit _news) => {
-    if ledger.receive(attempt, sender) != next { return false }
-    if next is not none { @count(ledger) }
-    true
+  @take_turn((edit ledger, edit _news) => match ledger.receive(attempt, sender) {
+    some(:message(_)) => none
+    some(:end_of_messages) => {
+      @count(ledger)
+      some(Arrival.end_of_messages)
+    }
+    none => some(Arrival.nothing)
   })
-
-  if is_next { arrival } else { none }
-}
-
-fn Group.open_delivery(self, ledger: Ledger, delivery: Delivery?) -> Arrival {
-  match delivery else return :nothing {
-    :message(message) =>
-      :message(@open_checked(message_file(ledger, message), ledger.message_has_checksum(message)))
-    :end_of_messages => :end_of_messages
-  }
 }
 
 // `checkpoint` is the attempt's own copy, which the solver may change or move.

@@ -17,11 +17,11 @@ import json
 import system { unquoted_line }
 import tasks
 import xxh
-import ./ledger { Attempt, AttemptIsOver, Delivery, Ledger, Message, Name }
+import ./ledger { Attempt, AttemptIsOver, Delivery, Ledger, Message, Name, Receipt }
 import ./line { Mark }
 import ./report
 
-part checksums, exchange, sweeping, waiting
+part checksums, exchange, handover, sweeping, waiting
 
 // Another group may come to be at the same path, and its attempts have the same numbers. So files
 // are reached through the open folder, and a group is known by its recovery lock's inode. No other
@@ -131,13 +131,19 @@ pub fn Group.hold_alive_lock(self, name: Str) -> io.File {
   file
 }
 
+fn Group.is_alive(self, name: Str) -> Bool {
+  file = @folder.open(alive_lock(name))
+  file.lock(0s, shared: true) catch io.Error { reason: :busy, .. } { return true }
+  false
+}
+
 fn Group.find_crashed(self, ledger: Ledger) -> List<Size> {
   var crashed = List<Size>()
   for solver in 0..ledger.solvers.size {
     if not ledger.is_running(solver) { continue }
-    file = @folder.open(alive_lock(ledger.name(solver)))
-    file.lock(0s, shared: true) catch io.Error { reason: :busy, .. } { continue }
-    crashed.push(solver)
+    if not @is_alive(ledger.name(solver)) or @find_loss(ledger, solver) is not none {
+      crashed.push(solver)
+    }
   }
 
   crashed
@@ -190,6 +196,11 @@ fn Group.recover_or_work<T: Owned, E>(
 
 // The whole recovery is this one write, so a crash can't leave half of it done.
 fn Group.roll_back(self, edit ledger: Ledger, edit news: News, crashed: [Size]) {
+  for solver in crashed {
+    if not ledger.is_running(solver) { continue }
+    if @find_loss(ledger, solver) is some(lost) { ledger.record_loss(lost) }
+  }
+
   news += report.plan_lines(ledger, ledger.plan(crashed))
   ledger.recover(crashed)
   @write_and_sweep(edit ledger, edit news)
@@ -208,9 +219,22 @@ pub fn Group.report_crash(self, attempt: Attempt) {
   })
 }
 
+// Fails with AttemptIsOver if the attempt had been rolled back, or has lost a message.
 pub fn Group.finish(self, attempt: Attempt) {
-  @take_turn((edit ledger, edit news) => {
+  has_finished = @take_turn((edit ledger, edit news) => {
+    if not ledger.is_current(attempt) { fail AttemptIsOver {} }
+
+    // The solver has ended, so it will never see the rest of a message that's still being printed.
+    if @find_unprinted(ledger, attempt).first() is some(lost) {
+      ledger.record_loss(lost)
+      @roll_back(edit ledger, edit news, [attempt.solver])
+      return false
+    }
+
     ledger.finish(attempt)
     @write_and_sweep(edit ledger, edit news)
+    true
   })
+
+  if not has_finished { fail AttemptIsOver {} }
 }

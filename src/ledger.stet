@@ -3,7 +3,7 @@
 import json { Json }
 import ./line { Line, Mark, Point, Timeline }
 
-part recovery, clearing, later, lemmas, unchecked
+part recovery, clearing, later, lemmas, losses, unchecked
 
 // Two names and two numbers have to fit in one file's name, with dots between them.
 pub type Name = Text where is_name(it), "has to be 1 to 100 letters, digits, - or _"
@@ -37,6 +37,7 @@ pub type Ledger {
   pub readonly timelines: List<Timeline>,
   // This is none until the group keeps checksums, and empty if it always has.
   unchecked: List<Unchecked>? = none,
+  losses: List<Receipt> = [],
 }
   // allow(slow-guard): the rule is about each pair of solvers, and so is the saved data.
   claim @solvers.size == @timelines.size and line.oldest_fit(@timelines)
@@ -171,6 +172,10 @@ pub fn Ledger.checkpoints(self, solver: Size) -> List<Size> {
 
 pub fn Ledger.is_running(self, solver: Size) -> Bool { @position(solver).mark is :unsaved }
 pub fn Ledger.has_finished(self, solver: Size) -> Bool { @position(solver).mark is :end }
+
+pub fn Ledger.latest_attempt(self, solver: Size) -> Attempt {
+  Attempt { solver, number: @solvers[solver].attempts.size }
+}
 
 pub fn Ledger.is_current(self, attempt: Attempt) -> Bool {
   require attempt.solver < @solvers.size

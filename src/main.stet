@@ -47,11 +47,9 @@ const attempt_is_over: u8 = 5
 
 fn receive(sender: Name, options: Receive) -> u8 {
   (group, attempt) = environment.caller()
-  match group.receive(attempt, group.find(sender), options.wait else forever) {
-    :message(file) => {
-      file.read_with(piece => io.write_stdout(piece))
-      0
-    }
+  limit = options.wait else forever
+  match group.receive(attempt, group.find(sender), limit, piece => io.write_stdout(piece)) {
+    :message => 0
     :end_of_messages => sender_has_finished
     :nothing => no_message
   }

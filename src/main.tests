@@ -981,44 +981,120 @@ test "a receive that loses its message crashes its attempt, and uses one restart
   })
 }
 
-// Deck takes no notice of how its receive ended, and saves or just finishes. It must have had the
-// message by the time that it's done.
-fn expect_no_loss(printed: Str) {
-  if each(true, false) { _ = run_command(from("deck", "save load")) }
-  again = next("deck", "deck")
-  wait(12s)
-  if status().starts_with("deck: finished") {
-    expect (printed, again[..]) is ("", "load") | ("load", "exit 3")
-  } else {
-    expect again == "exit 5" and next("deck", "deck", 2) == "load"
-  }
-}
-
-fn with_message_waiting(scene: fn()) {
+fn with_message_waiting(program: Str, scene: fn(HostProcess)) {
   with_bridge(() => {
-    _ = start_solver("deck", "brief")
+    deck = start_solver("deck", program)
     send("deck", "deck", "load")
     save("deck", "sent")
-    scene()
+    scene(deck)
   })
+}
+
+// Deck takes no notice of how its receive ended, and may save. Either it has the message once in
+// this attempt, or it's restarted and has it then.
+fn expect_no_loss(deck: HostProcess, printed: Str) {
+  if each(true, false) { _ = run_command(from("deck", "save load")) }
+  again = next("deck", "deck")
+  if again == "exit 5" {
+    // A failing disk may have ended the supervisor too.
+    running = if deck.exit_code() == 1 { start_solver("deck") } else { deck }
+    expect becomes_true(1s, () => running.stderr().contains("attempt 2"))
+    expect next("deck", "deck", 2) == "load"
+  } else {
+    expect (printed, again[..]) is ("", "load") | ("load", "exit 3")
+  }
 }
 
 test "a receive that's killed or loses its reader at any step loses no message" {
   set_time_limit(120s)
-  with_message_waiting(() => {
+  with_message_waiting("idle", deck => {
     is_killed = each(true, false)
     receiving = at_each_step(from("deck", "receive deck"), process => {
       if is_killed { process.signal(:kill) } else { process.close_output() }
     })
 
-    expect_no_loss(receiving.stdout())
+    expect_no_loss(deck, receiving.stdout())
   })
 }
 
 test "a receive on a failing disk loses no message" {
   set_time_limit(120s)
-  with_message_waiting(() => {
+  with_message_waiting("idle", deck => {
     outcome = simulate(only: [:error], () => run_command(from("deck", "receive deck")))
-    expect_no_loss(outcome.stdout)
+    expect_no_loss(deck, outcome.stdout)
+  })
+}
+
+test "a solver that loses a message just before it exits with 0 hasn't finished" {
+  with_message_waiting("brief", deck => {
+    expect next("deck", "deck") == "load"
+
+    // Nobody can recover between the loss and the exit.
+    holding_recovery_lock(() => {
+      write_file("bridge/attempts/deck.1/printing.deck.1", "")
+      wait(11s)
+    })
+
+    expect becomes_true(1s, () => deck.stderr().contains("attempt 2"))
+    expect next("deck", "deck", 2) == "load" and not deck.stderr().contains("has finished")
+  })
+}
+
+// This is a receive that has counted, and is blocked on its output while `work` runs.
+fn while_printing(file: Path, work: fn()) {
+  main_host().run_function(() => {
+    _lock = io.lock(file) catch e { panic("{e}") }
+    work()
+  })
+}
+
+test "a receive that's still printing spoils nothing, but its solver can't finish without it" {
+  with_message_waiting("brief", deck => {
+    expect next("deck", "deck") == "load"
+    while_printing("bridge/attempts/deck.1/printing.deck.1", () => {
+      send("deck", "deck", "sway")
+      expect next("deck", "deck") == "sway"
+      wait(8s)
+      expect status().starts_with("deck: in attempt 1;")
+      wait(3s)
+    })
+
+    expect deck.stderr().contains(deck_lost_one) and next("deck", "deck", 2) == "load"
+  })
+}
+
+test "a receive that fails without counting spoils nothing" {
+  with_bridge(() => {
+    (deck, _) = (start_solver("deck"), start_solver("cable"))
+    send("deck", "cable", "load")
+    main_host().edit_disk(disk => disk.failing_syncs = 1)
+    expect next("cable", "deck") == "exit 1" and is_kept("attempts/cable.1/printing.deck.1")
+    if each(true, false) {
+      expect next("cable", "deck") == "load"
+    } else {
+      // Deck's end takes the number of the message that wasn't counted.
+      kill_solver(deck)
+      expect start_solver("deck", "brief").wait_for_exit(1m) == 0
+      expect next("cable", "deck") == "exit 4"
+    }
+
+    wait(2s)
+    expect status().contains("cable: in attempt 1;")
+  })
+}
+
+test "whoever recovers from a lost message, only its solver uses up a restart" {
+  with_bridge(() => {
+    deck = start_command("run bridge deck --restarts 0 -- idle")
+    cable = start_command("run bridge cable --restarts 0 -- idle")
+    wait(1s)
+    for receiver in ["deck", "cable", "cable"] { send("deck", receiver, "load") }
+    expect next("cable", "deck") == "load"
+    receive_in_vain("deck", "deck")
+    expect status().contains("a recovery is due:\n  deck goes back to the beginning: it crashed,")
+
+    expect next("cable", "deck") == "exit 5"
+    expect deck.wait_for_exit(1s) == 1 and deck.stderr().contains(deck_lost_one)
+    expect becomes_true(1s, () => cable.stderr().ends_with("attempt 2 from the beginning\n"))
   })
 }

@@ -1,5 +1,5 @@
 // The ledger and its plans, in words.
-import ./ledger { Cause, Ledger, Plan, Span }
+import ./ledger { Cause, Ledger, Plan, Receipt, Span }
 import ./line { Mark }
 
 pub fn place(mark: Mark) -> Text {
@@ -27,6 +27,11 @@ fn messages(ledger: Ledger, span: Span) -> Text {
   }
 
   "{ledger.name(span.sender)}'s {numbers}"
+}
+
+pub fn loss(ledger: Ledger, lost: Receipt) -> Text {
+  message = "{ledger.name(lost.sender)}'s message {lost.number}"
+  "lost {message}: its receive ended before printing all of it"
 }
 
 pub fn plan_lines(ledger: Ledger, plan: Plan) -> List<Text> {

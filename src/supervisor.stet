@@ -25,14 +25,8 @@ pub fn run(group: Group, name: Str, command: Command, restarts: Size) {
 
   var crashes = 0
   while not tasks.is_canceled() and supervisor.needs_attempt(solver) {
-    outcome = {
-      launch = group.start(solver) else continue
-      supervisor.run_attempt(launch)
-    } catch AttemptIsOver(_) {
-      :stopped
-    }
-
-    if outcome is :crashed { crashes += 1 }
+    launch = (group.start(solver) catch AttemptIsOver(_) { none }) else continue
+    if supervisor.run_attempt(launch) is :crashed { crashes += 1 }
     if crashes > restarts {
       fail error.other("{unquoted_line(name)} has used up its restarts")
     }
@@ -99,6 +93,17 @@ fn Supervisor.run_program(self, launch: Launch) -> exec.StopResult? {
 }
 
 fn Supervisor.run_attempt(self, launch: Launch) -> Outcome {
+  outcome = @run_to_end(launch) catch AttemptIsOver(_) { :stopped }
+  if outcome is not :stopped or tasks.is_canceled() { return outcome }
+
+  // An attempt that was rolled back for losing a message has had a crash of its own.
+  ledger = @group.read()
+  lost = ledger.loss_in(launch.attempt) else return :stopped
+  @say(report.loss(ledger, lost))
+  :crashed
+}
+
+fn Supervisor.run_to_end(self, launch: Launch) -> Outcome {
   attempt = launch.attempt
   ending = @run_program(launch) else return :stopped
   match ending {

@@ -75,7 +75,9 @@ grep -q 'goes back' log
 
 # Nothing was said beyond the usual news, but for true reports of this script's kills: bash sees a
 # supervisor die, and a killed solver leaves processes behind, which may be writing to it.
+# A receive that's one of those loses its message.
 of_kills=': +[0-9]+ Killed |that it left running were killed|"standard output": it.s closed'
+of_kills+='|: its receive ended before printing all of it$'
 if grep -vxEf "$(dirname "$0")/news.patterns" log | grep -vE "$of_kills"; then exit 1; fi
 
 rmdir bridge/attempts bridge/checkpoints bridge/checksums bridge/messages  # Nothing is left in them.

@@ -1,0 +1,26 @@
+// Messages that counted as received, and never reached their solver.
+part of ledger
+
+// An attempt's receive of one message.
+pub data Receipt { attempt: Attempt, sender: Size, number: Size }
+
+// Whether the running attempt has counted this message. Seeing a sender's end counts as a number
+// too, but that's no message.
+pub fn Ledger.has_counted(self, receipt: Receipt) -> Bool {
+  receiver = receipt.attempt.solver
+  receipt.number <= @position(receiver).received[receipt.sender]
+    and receipt.number <= @position(receipt.sender).messages_to(receiver)
+}
+
+// Any process may do the recovery, so this is how a supervisor learns that the crash was its own
+// solver's. Only a solver's latest loss is kept.
+pub fn Ledger.record_loss(edit self, lost: Receipt) {
+  claim identical(@solvers, old @solvers) and identical(@timelines, old @timelines)
+
+  @losses.retain(earlier => earlier.attempt.solver != lost.attempt.solver)
+  @losses.push(lost)
+}
+
+pub fn Ledger.loss_in(self, attempt: Attempt) -> Receipt? {
+  @losses.first_where(lost => lost.attempt == attempt)
+}
