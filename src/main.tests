@@ -1098,3 +1098,60 @@ test "whoever recovers from a lost message, only its solver uses up a restart" {
     expect becomes_true(1s, () => cable.stderr().ends_with("attempt 2 from the beginning\n"))
   })
 }
+
+// The solver keeps its state up to date, and so never begins a save with one that's stale.
+test "a checkpoint's counts match its state, whichever step of the save a send or receive is at" {
+  set_time_limit(120s)
+  with_message_waiting("idle", deck => {
+    is_send = each(true, false)
+    command = from("deck", if is_send { "send deck load" } else { "receive deck" })
+    write_file("state", "before")
+    saving = at_each_step(from("deck", "save state"), _ => {
+      if start_command(command).wait_for_exit(1s) == 0 { write_file("state", "after") }
+    })
+
+    wait(1s)
+    expect status().starts_with("deck: in attempt 1;")
+    kill_solver(deck)
+    _ = start_solver("deck")
+    state = stored("attempts/deck.2/checkpoint")
+    expect (saving.exit_code(), state[..]) is (some(0), "before" | "after") | (some(1), "sent")
+
+    waiting = if state != "after" { 1 } else if is_send { 2 } else { 0 }
+    for _ in 0..waiting { expect next("deck", "deck", 2) == "load" }
+    expect next("deck", "deck", 2) == "exit 3"
+  })
+}
+
+test "a save can't count a message that its solver is still being handed" {
+  with_message_waiting("idle", deck => {
+    expect next("deck", "deck") == "load"
+    while_printing("bridge/attempts/deck.1/printing.deck.1", () => {
+      expect_refusal(from("deck", "save sent"), 1, "is still printing")
+      expect status().starts_with("deck: in attempt 1; checkpoints kept: 1\n")
+    })
+
+    expect becomes_true(1s, () => deck.stderr().contains("attempt 2"))
+    expect next("deck", "deck", 2) == "load"
+  })
+}
+
+test "no other solver's command, and no receive that finds nothing, gets a save refused" {
+  set_time_limit(120s)
+  with_bridge(() => {
+    for name in ["deck", "cable"] { _ = start_solver(name) }
+    send("deck", "cable", "load")
+    commands = [
+      from("deck", "receive wind --wait 0s"),
+      from("cable", "send deck load"),
+      from("cable", "receive deck"),
+      from("cable", "save load"),
+    ]
+
+    saving = at_each_step(from("deck", "save load"), _ => {
+      for command in commands { _ = start_command(command).wait_for_exit(1s) }
+    })
+
+    expect saving.exit_code() == 0
+  })
+}
