@@ -1,7 +1,7 @@
 # Notes
 
 ## Open questions
-- Should a save be refused when it may not match the counts? A solver that sends while its save is still copying sends that message again after a crash.
+- May a save count if it began while a receive of the same attempt was still printing? The ticket says that such a receive spoils nothing. But the checkpoint would count a message that the state can't hold yet, so no recovery would ever deliver it, even if the receive then failed. That breaks rule 4, so here the save is refused with 1, and the attempt carries on.
 - Should messages to a solver that's done be cleared, or refused? Here they're kept for good, and `status` shows them as owed, so a sender that carries on can fill the disk.
 
 ## Rules that must always hold

@@ -33,8 +33,8 @@ fn Group.path_of(self, file: Str) -> Path {
 data Draft { file: Text, checksum: u64 }
 
 // Copies a solver's file into its attempt's folder, from where a rename can put it in its place.
-fn Group.draft(self, attempt: Attempt, source: Path) -> Draft {
-  draft = "{attempt_folder(@read(), attempt)}/draft.{codec.hex(Random.bytes(16))}"
+fn Group.draft(self, ledger: Ledger, attempt: Attempt, source: Path) -> Draft {
+  draft = "{attempt_folder(ledger, attempt)}/draft.{codec.hex(Random.bytes(16))}"
 
   @unless_over(attempt, () => {
     // This refuses a pipe, which would look complete even if the solver died while filling it.
@@ -45,6 +45,14 @@ fn Group.draft(self, attempt: Attempt, source: Path) -> Draft {
     @folder.sync(draft)
     Draft { file: draft, checksum: checksum_of(@folder.open(draft)) }
   })
+}
+
+// Removing a large file is slow, so this is done outside the lock. If it fails, the draft goes
+// along with its attempt's folder.
+fn Group.discard(self, draft: Draft) {
+  @folder.remove(draft.file, durable: false) catch e {
+    Log.line("together: some unneeded files are left for now: {e}")
+  }
 }
 
 // Does work in an attempt's folder, which a recovery may take away at any time. If that's why the
@@ -67,7 +75,7 @@ fn Group.count(self, ledger: Ledger) {
 }
 
 pub fn Group.send(self, attempt: Attempt, receiver: Size, source: Path) {
-  draft = @draft(attempt, source)
+  draft = @draft(@read(), attempt, source)
   @take_turn((edit ledger, edit _news) => {
     // The ledger never names a file that a power cut could take away.
     claim before Group.write { Group.store returned _ }
@@ -78,15 +86,32 @@ pub fn Group.send(self, attempt: Attempt, receiver: Size, source: Path) {
   })
 }
 
+// The file holds the solver's state from before this began, so it fits only the counts from then.
 pub fn Group.save(self, attempt: Attempt, source: Path) {
-  draft = @draft(attempt, source)
-  @take_turn((edit ledger, edit news) => {
+  seen = @read()
+  was_printing = not @find_unprinted(seen, attempt).is_empty()
+  draft = @draft(seen, attempt, source)
+  refusal = @take_turn((edit ledger, edit news) => {
     claim before Group.write { Group.store returned _ }
+    claim before Group.write_and_sweep(_, saved, _) {
+      saved.position(attempt.solver) == seen.position(attempt.solver)
+    }
 
     number = ledger.save(attempt)
+    if was_printing { return some(Refusal.beside_receive) }
+    if ledger.position(attempt.solver) != seen.position(attempt.solver) { return some(:overtaken) }
     @store(draft, checkpoint_file(ledger, attempt.solver, number))
     @write_and_sweep(edit ledger, edit news)
-  })
+    none
+  }) else return
+
+  @discard(draft)
+  fail error.other("nothing was saved: {refusal.reason}")
+}
+
+table Refusal    | reason: LogLine {
+  beside_receive | "the save began while a receive of this solver's was still printing"
+  overtaken      | "a send or a receive of this solver's counted after the save began"
 }
 
 pub type Arrival = message | end_of_messages | nothing

@@ -406,6 +406,15 @@ test "a receive that's signaled at any step has counted just if it exits with 0"
   })
 }
 
+fn save_until_accepted(solver: Str, text: Str) {
+  write_file(text, text)
+  loop {
+    outcome = run_command(from(solver, "save {text}"))
+    if outcome == CommandResult {} { return }
+    expect outcome.exit_code == 1 and outcome.stderr.starts_with("together: nothing was saved")
+  }
+}
+
 test "solvers that send, receive and save at the same time lose and repeat nothing" {
   with_bridge(() => {
     for name in ["deck", "cable"] { _ = start_solver(name) }
@@ -415,7 +424,7 @@ test "solvers that send, receive and save at the same time lose and repeat nothi
         () => {
           _ = tasks.map(["load", "sway"], text => send("deck", "cable", text))
         },
-        () => save("cable", "taut"),
+        () => save_until_accepted("cable", "taut"),
         () => tasks.map_index(2, _ => run_command(from("cable", "receive deck")).stdout),
       ),
     )
@@ -1127,7 +1136,7 @@ test "a save can't count a message that its solver is still being handed" {
   with_message_waiting("idle", deck => {
     expect next("deck", "deck") == "load"
     while_printing("bridge/attempts/deck.1/printing.deck.1", () => {
-      expect_refusal(from("deck", "save sent"), 1, "is still printing")
+      expect_refusal(from("deck", "save sent"), 1, "was still printing")
       expect status().starts_with("deck: in attempt 1; checkpoints kept: 1\n")
     })
 
