@@ -1164,3 +1164,40 @@ test "no other solver's command, and no receive that finds nothing, gets a save 
     expect saving.exit_code() == 0
   })
 }
+
+test "messages to a solver that's done count, but aren't kept" {
+  with_bridge(() => {
+    (_, cable) = (start_solver("deck"), start_solver("cable", "brief"))
+    send("deck", "cable", "load")
+    expect cable.wait_for_exit(1m) == 0
+    expect stamps_in("messages").is_empty()
+    expect status().contains("\ncable never read deck's message 1\n")
+
+    for text in ["sway", "gust"] { send("deck", "cable", text) }
+    for folder in ["messages", "checksums", "attempts"] { expect stamps_in(folder).is_empty() }
+    expect status().contains("\ncable never read deck's messages 1 to 3\n")
+    expect not status().contains("is owed")
+  })
+}
+
+test "a solver that has finished but may go back keeps its messages" {
+  with_bridge(() => {
+    (deck, cable, wind) =
+      (start_solver("deck"), start_solver("cable", "brief"), start_solver("wind"))
+    send("wind", "cable", "gust")
+    expect next("cable", "wind") == "gust"
+    expect becomes_true(12s, () => cable.stderr().contains("has finished"))
+    send("deck", "cable", "late")
+    expect status().contains("\ncable is owed deck's message 1\n")
+
+    if each(true, false) {
+      kill_solver(wind)
+      expect becomes_true(1s, () => cable.stderr().ends_with("attempt 2 from the beginning\n"))
+      expect next("cable", "deck", 2) == "late" and not deck.stderr().contains("attempt 2")
+    } else {
+      save("wind", "calm")
+      expect stamps_in("messages").is_empty()
+      expect status().contains("\ncable never read deck's message 1\n")
+    }
+  })
+}
