@@ -127,6 +127,9 @@ pub fn Ledger.needed_messages(self) -> Set<Message> {
     }
   }
 
+  // None is kept that nobody can ever read.
+  claim every message in result { not is_settled(@timelines, message.receiver) }
+
   lines = @possible_lines()
   prove every crashed: List<Size>, restart: Line, message: Message {
     if is_restart_line(@timelines, restart, crashed) and @is_owed(message, restart) {

@@ -151,6 +151,17 @@ fn Model.clear(edit self, edit real: Ledger) {
   }
 
   outcomes = @outcomes()
+  for message, stamp in @message_files {
+    (sender, receiver) = (message.sender, message.receiver)
+    may_be_owed = (outcomes + [@most_kept([])]).any(kept => {
+      @diaries[sender][..kept[sender]].has(:sent(receiver, stamp))
+        and not @diaries[receiver][..kept[receiver]].has(:got(sender, stamp))
+    })
+
+    is_done = outcomes.all(kept => @diaries[receiver][..kept[receiver]].last() is some(:ended(_)))
+    expect needed.has(message) == (may_be_owed and not is_done)
+  }
+
   for solver, timeline in real.timelines {
     for point in timeline {
       :checkpoint(number) = point.mark else continue
