@@ -2,14 +2,13 @@
 
 ## Open questions
 - May a save count if it began while a receive of the same attempt was still printing? The ticket says that such a receive spoils nothing. But the checkpoint would count a message that the state can't hold yet, so no recovery would ever deliver it, even if the receive then failed. That breaks rule 4, so here the save is refused with 1, and the attempt carries on.
-- Should messages to a solver that's done be cleared, or refused? Here they're kept for good, and `status` shows them as owed, so a sender that carries on can fill the disk.
 
 ## Rules that must always hold
 1. After a recovery, no solver remembers receiving a message that its sender hasn't sent.
 2. Nobody rolls back further than consistency requires.
 3. A file left from an abandoned attempt is never accepted as a new message.
-4. Every message that's still owed is delivered, once and in order.
-5. A checkpoint or a message is cleared only if no recovery can ever need it.
+4. Every message that's still owed is delivered, once and in order. A solver that's done is owed nothing.
+5. A checkpoint or a message is cleared only if no recovery can ever need it. So a message that any recovery could still deliver is never cleared.
 6. A kill or a power cut at any moment, even during a recovery, leaves a group that can carry on.
 7. A solver is handed exactly the bytes that were sent or saved, or an error. Only files from before the group kept checksums go unchecked.
 8. Nothing that an attempt does after losing a message ever counts.

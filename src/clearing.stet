@@ -111,12 +111,20 @@ pub fn Ledger.clear_unneeded(edit self) {
   proof same_restarts_need_alike(old self, self)
 }
 
-// The messages that are owed now, or would be after some crash.
+// The messages that are owed now, or would be after some crash, to a solver that isn't done.
 pub fn Ledger.needed_messages(self) -> Set<Message> {
-  // Whichever solvers crash now, every message that would then be owed is kept.
+  // Whichever solvers crash now, every message that would then be owed is kept, unless its receiver
+  // is done.
   claim every crashed: List<Size>, restart: Line, message: Message {
     if is_restart_line(@timelines, restart, crashed) and @is_owed(message, restart) {
-      result.has(message)
+      result.has(message) or is_settled(@timelines, message.receiver)
+    }
+  }
+
+  // So a solver that those crashes would leave running, or waiting to, can have all that it's owed.
+  claim every crashed: List<Size>, restart: Line, message: Message {
+    if is_restart_line(@timelines, restart, crashed) and @is_owed(message, restart) {
+      result.has(message) or @timelines[message.receiver][restart[message.receiver]].mark is :end
     }
   }
 
@@ -154,7 +162,9 @@ spec fn Ledger.is_owed(self, message: Message, points: [Size]) -> Bool {
 fn Ledger.messages_owed_on(self, lines: [Line]) -> Set<Message> {
   proved require every points in lines { line.is_line(@timelines, points) }
   claim every message: Message {
-    result.has(message) == any points in lines { @is_owed(message, points) }
+    result.has(message)
+      == (not is_settled(@timelines, message.receiver)
+        and any points in lines { @is_owed(message, points) })
   }
 
   var spans = Set<Span>()
@@ -177,6 +187,8 @@ fn Ledger.messages_owed_on(self, lines: [Line]) -> Set<Message> {
     }
   }
 
+  is_done = @which_are_done()
+  spans.retain(span => not is_done[span.receiver])
   @messages_in(spans)
 }
 

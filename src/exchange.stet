@@ -76,14 +76,20 @@ fn Group.count(self, ledger: Ledger) {
 
 pub fn Group.send(self, attempt: Attempt, receiver: Size, source: Path) {
   draft = @draft(@read(), attempt, source)
-  @take_turn((edit ledger, edit _news) => {
-    // The ledger never names a file that a power cut could take away.
-    claim before Group.write { Group.store returned _ }
+  is_kept = @take_turn((edit ledger, edit _news) => {
+    // The ledger never names a file that a power cut could take away, if anyone could read it.
+    claim before Group.write(_, counted) { Group.store returned _ or counted.is_done(receiver) }
 
     message = ledger.send(attempt, receiver)
-    @store(draft, message_file(ledger, message))
+
+    // The first test is only to spare most sends a search.
+    is_unread = ledger.has_finished(receiver) and ledger.is_done(receiver)
+    if not is_unread { @store(draft, message_file(ledger, message)) }
     @count(ledger)
+    not is_unread
   })
+
+  if not is_kept { @discard(draft) }
 }
 
 // The file holds the solver's state from before this began, so it fits only the counts from then.

@@ -176,3 +176,12 @@ pub fn Ledger.is_done(self, solver: Size) -> Bool {
 
   @timelines[solver][worst[solver]].mark is :end
 }
+
+// `is_done` for each solver, in one search.
+pub fn Ledger.which_are_done(self) -> List<Bool> {
+  claim result.size == @solvers.size
+  claim every solver in 0..@solvers.size { result[solver] == is_settled(@timelines, solver) }
+
+  worst = @restart_line(@everyone())
+  List.filled_by(@solvers.size, solver => @timelines[solver][worst[solver]].mark is :end)
+}

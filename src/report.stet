@@ -66,8 +66,10 @@ fn forecast(ledger: Ledger, heading: Str, crashed: [Size]) -> List<Text> {
 
 pub fn status_lines(ledger: Ledger, crashed: [Size]) -> List<Text> {
   var lines = List.filled_by(ledger.solvers.size, solver => solver_line(ledger, solver))
+  is_done = ledger.which_are_done()
   for span in ledger.owed() {
-    lines.push("{ledger.name(span.receiver)} is owed {messages(ledger, span)}")
+    fate = if is_done[span.receiver] { "never read" } else { "is owed" }
+    lines.push("{ledger.name(span.receiver)} {fate} {messages(ledger, span)}")
   }
 
   if not crashed.is_empty() {
