@@ -95,7 +95,7 @@ pub fn Group.send(self, attempt: Attempt, receiver: Size, source: Path) {
 // The file holds the solver's state from before this began, so it fits only the counts from then.
 pub fn Group.save(self, attempt: Attempt, source: Path) {
   seen = @read()
-  was_printing = not @find_unprinted(seen, attempt).is_empty()
+  was_printing = @first_unprinted(seen, attempt) is not none
   draft = @draft(seen, attempt, source)
   refusal = @take_turn((edit ledger, edit news) => {
     claim before Group.write { Group.store returned _ }

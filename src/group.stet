@@ -7,6 +7,7 @@
 //     messages/SENDER.RECEIVER.NUMBER.ATTEMPT
 //     checksums/NAME.CHECKSUM                  an empty file for each checkpoint and message
 //     attempts/SOLVER.ATTEMPT/                 files that matter only while that attempt runs
+//     printing/SOLVER.ATTEMPT.SENDER.NUMBER    locked by a receive until it has printed its message
 import codec
 import crc
 import error
@@ -138,12 +139,12 @@ fn Group.is_alive(self, name: Str) -> Bool {
 }
 
 fn Group.find_crashed(self, ledger: Ledger) -> List<Size> {
+  losses = @find_losses(ledger)
   var crashed = List<Size>()
   for solver in 0..ledger.solvers.size {
     if not ledger.is_running(solver) { continue }
-    if not @is_alive(ledger.name(solver)) or @find_loss(ledger, solver) is not none {
-      crashed.push(solver)
-    }
+    has_lost_message = losses.any(lost => lost.attempt.solver == solver)
+    if has_lost_message or not @is_alive(ledger.name(solver)) { crashed.push(solver) }
   }
 
   crashed
@@ -196,9 +197,8 @@ fn Group.recover_or_work<T: Owned, E>(
 
 // The whole recovery is this one write, so a crash can't leave half of it done.
 fn Group.roll_back(self, edit ledger: Ledger, edit news: News, crashed: [Size]) {
-  for solver in crashed {
-    if not ledger.is_running(solver) { continue }
-    if @find_loss(ledger, solver) is some(lost) { ledger.record_loss(lost) }
+  for lost in @find_losses(ledger) {
+    if crashed.has(lost.attempt.solver) { ledger.record_loss(lost) }
   }
 
   news += report.plan_lines(ledger, ledger.plan(crashed))
@@ -225,7 +225,7 @@ pub fn Group.finish(self, attempt: Attempt) {
     if not ledger.is_current(attempt) { fail AttemptIsOver {} }
 
     // The solver has ended, so it will never see the rest of a message that's still being printed.
-    if @find_unprinted(ledger, attempt).first() is some(lost) {
+    if @first_unprinted(ledger, attempt) is some(lost) {
       ledger.record_loss(lost)
       @roll_back(edit ledger, edit news, [attempt.solver])
       return false

@@ -7,13 +7,28 @@
 part of group
 
 fn printing_file(ledger: Ledger, receipt: Receipt) -> Text {
-  folder = attempt_folder(ledger, receipt.attempt)
-  "{folder}/printing.{numbered_name(ledger, receipt.sender, receipt.number)}"
+  attempt = numbered_name(ledger, receipt.attempt.solver, receipt.attempt.number)
+  "printing/{attempt}.{numbered_name(ledger, receipt.sender, receipt.number)}"
 }
 
-fn parse_printing_name(ledger: Ledger, attempt: Attempt, name: Str) -> Receipt? {
-  ["printing", sender, digits] = name.split('.').list() else return none
-  Receipt { attempt, sender: try ledger.find(sender), number: try Size.of(try digits.to_int()) }
+// Returns none unless the file is that of an attempt that's running.
+fn current_receipt(ledger: Ledger, name: Str) -> Receipt? {
+  [receiver, attempt, sender, number] = name.split('.').list() else return none
+  receipt = Receipt {
+    attempt: Attempt { solver: try ledger.find(receiver), number: try parse_size(attempt) },
+    sender: try ledger.find(sender),
+    number: try parse_size(number),
+  }
+
+  if ledger.is_current(receipt.attempt) { receipt } else { none }
+}
+
+fn parse_size(digits: Str) -> Size? { Size.of(try digits.to_int()) }
+
+// The files share one folder, so that a look for crashes takes one listing in a group of any size.
+// The first receive makes it.
+fn Group.list_printing(self) -> List<Text> {
+  @folder.list_names("printing") catch io.Error { reason: :missing, .. } { [] }
 }
 
 // Checks a message, counts it and prints it. Returns false, and does nothing, if it's no longer the
@@ -46,6 +61,7 @@ fn Group.hand_over(
   name = printing_file(seen, Receipt { attempt, sender: message.sender, number: message.number })
   _printing = @take_turn((edit ledger, edit _news) => {
     if ledger.receive(attempt, message.sender) != next { return none }
+    @folder.make_folders("printing", durable: false)
     printing = @folder.open_to_write(name, durable: false)
     printing.lock()
     @count(ledger)
@@ -57,30 +73,28 @@ fn Group.hand_over(
   true
 }
 
-// The messages that an attempt has counted and not printed in full, whether or not it still may.
-fn Group.find_unprinted(self, ledger: Ledger, attempt: Attempt) -> List<Receipt> {
-  names = @folder.list_names(
-    attempt_folder(ledger, attempt)
-  ) catch io.Error { reason: :missing, .. } {
-    return []
-  }
-
-  receipts = names.filter_map(name => parse_printing_name(ledger, attempt, name))
-
-  // A receive that failed before it counted may have left its file too.
+// The messages that running attempts have counted and not printed in full, whether or not they
+// still may. A receive that failed before it counted may have left its file too.
+fn Group.find_unprinted(self, ledger: Ledger) -> List<Receipt> {
+  receipts = @list_printing().filter_map(name => current_receipt(ledger, name))
   receipts.filter(receipt => ledger.has_counted(receipt))
 }
 
-// Finds a message that a running solver has lost.
-fn Group.find_loss(self, ledger: Ledger, solver: Size) -> Receipt? {
-  for receipt in @find_unprinted(ledger, ledger.latest_attempt(solver)) {
+fn Group.first_unprinted(self, ledger: Ledger, attempt: Attempt) -> Receipt? {
+  @find_unprinted(ledger).first_where(receipt => receipt.attempt == attempt)
+}
+
+// The messages that running attempts have lost.
+fn Group.find_losses(self, ledger: Ledger) -> List<Receipt> {
+  var losses = List<Receipt>()
+  for receipt in @find_unprinted(ledger) {
     name = printing_file(ledger, receipt)
     printing = @folder.open(name) catch io.Error { reason: :missing, .. } { continue }
     printing.lock(0s, shared: true) catch io.Error { reason: :busy, .. } { continue }
 
     // Its receive may have ended well since the file was opened.
-    if @folder.exists(name) { return receipt }
+    if @folder.exists(name) { losses.push(receipt) }
   }
 
-  none
+  losses
 }

@@ -173,10 +173,6 @@ pub fn Ledger.checkpoints(self, solver: Size) -> List<Size> {
 pub fn Ledger.is_running(self, solver: Size) -> Bool { @position(solver).mark is :unsaved }
 pub fn Ledger.has_finished(self, solver: Size) -> Bool { @position(solver).mark is :end }
 
-pub fn Ledger.latest_attempt(self, solver: Size) -> Attempt {
-  Attempt { solver, number: @solvers[solver].attempts.size }
-}
-
 pub fn Ledger.is_current(self, attempt: Attempt) -> Bool {
   require attempt.solver < @solvers.size
 

@@ -1040,7 +1040,7 @@ test "a solver that loses a message just before it exits with 0 hasn't finished"
 
     // Nobody can recover between the loss and the exit.
     holding_recovery_lock(() => {
-      write_file("bridge/attempts/deck.1/printing.deck.1", "")
+      write_file("bridge/printing/deck.1.deck.1", "")
       wait(11s)
     })
 
@@ -1060,7 +1060,7 @@ fn while_printing(file: Path, work: fn()) {
 test "a receive that's still printing spoils nothing, but its solver can't finish without it" {
   with_message_waiting("brief", deck => {
     expect next("deck", "deck") == "load"
-    while_printing("bridge/attempts/deck.1/printing.deck.1", () => {
+    while_printing("bridge/printing/deck.1.deck.1", () => {
       send("deck", "deck", "sway")
       expect next("deck", "deck") == "sway"
       wait(8s)
@@ -1069,6 +1069,7 @@ test "a receive that's still printing spoils nothing, but its solver can't finis
     })
 
     expect deck.stderr().contains(deck_lost_one) and next("deck", "deck", 2) == "load"
+    expect stamps_in("printing").is_empty()
   })
 }
 
@@ -1077,7 +1078,7 @@ test "a receive that fails without counting spoils nothing" {
     (deck, _) = (start_solver("deck"), start_solver("cable"))
     send("deck", "cable", "load")
     main_host().edit_disk(disk => disk.failing_syncs = 1)
-    expect next("cable", "deck") == "exit 1" and is_kept("attempts/cable.1/printing.deck.1")
+    expect next("cable", "deck") == "exit 1" and is_kept("printing/cable.1.deck.1")
     if each(true, false) {
       expect next("cable", "deck") == "load"
     } else {
@@ -1089,6 +1090,15 @@ test "a receive that fails without counting spoils nothing" {
 
     wait(2s)
     expect status().contains("cable: in attempt 1;")
+  })
+}
+
+test "another's save, and its sweep, leave a printing receive to be noticed if it then fails" {
+  with_message_waiting("idle", deck => {
+    _ = start_solver("cable")
+    expect next("deck", "deck") == "load"
+    while_printing("bridge/printing/deck.1.deck.1", () => save("cable", "taut"))
+    expect becomes_true(1s, () => deck.stderr().contains(deck_lost_one))
   })
 }
 
@@ -1135,7 +1145,7 @@ test "a checkpoint's counts match its state, whichever step of the save a send o
 test "a save can't count a message that its solver is still being handed" {
   with_message_waiting("idle", deck => {
     expect next("deck", "deck") == "load"
-    while_printing("bridge/attempts/deck.1/printing.deck.1", () => {
+    while_printing("bridge/printing/deck.1.deck.1", () => {
       expect_refusal(from("deck", "save sent"), 1, "was still printing")
       expect status().starts_with("deck: in attempt 1; checkpoints kept: 1\n")
     })

@@ -34,6 +34,11 @@ fn Group.sweep(self, ledger: Ledger) {
     @folder.remove_tree("checksums/{name}", durable: false)
   }
 
+  for name in @list_printing() {
+    if current_receipt(ledger, name) is not none { continue }
+    @folder.remove_tree("printing/{name}", durable: false)
+  }
+
   for path in @unneeded("attempts", attempts) { @remove_unless_in_use(path) }
 }
 

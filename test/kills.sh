@@ -80,4 +80,5 @@ of_kills=': +[0-9]+ Killed |that it left running were killed|"standard output": 
 of_kills+='|: its receive ended before printing all of it$'
 if grep -vxEf "$(dirname "$0")/news.patterns" log | grep -vE "$of_kills"; then exit 1; fi
 
-rmdir bridge/attempts bridge/checkpoints bridge/checksums bridge/messages  # Nothing is left in them.
+# Nothing is left in these.
+rmdir bridge/attempts bridge/checkpoints bridge/checksums bridge/messages bridge/printing

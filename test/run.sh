@@ -56,7 +56,7 @@ expect_text log 'wind starts attempt 2 from checkpoint 2'
 
 # It says nothing but what a sound recovery should, and leaves no file behind.
 if grep -vxEf "$(dirname "$0")/news.patterns" log; then exit 1; fi
-rmdir bridge/attempts bridge/checkpoints bridge/checksums bridge/messages
+rmdir bridge/attempts bridge/checkpoints bridge/checksums bridge/messages bridge/printing
 
 # Large and empty files come through unchanged, from any working folder. A pipe is refused.
 together init files writer reader
