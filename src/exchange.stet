@@ -99,7 +99,7 @@ pub fn Group.save(self, attempt: Attempt, source: Path) {
   draft = @draft(seen, attempt, source)
   refusal = @take_turn((edit ledger, edit news) => {
     claim before Group.write { Group.store returned _ }
-    claim before Group.write_and_sweep(_, saved, _) {
+    claim before Group.write(_, saved) {
       saved.position(attempt.solver) == seen.position(attempt.solver)
     }
 
