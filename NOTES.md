@@ -1,7 +1,7 @@
 # Notes
 
 ## Open questions
-- May a save count if it began while a receive of the same attempt was still printing? The ticket says that such a receive spoils nothing. But the checkpoint would count a message that the state can't hold yet, so no recovery would ever deliver it, even if the receive then failed. That breaks rule 4, so here the save is refused with 1, and the attempt carries on.
+- Should a save that began before `secure`'s request, and counts after it, answer that request? Here it does, since the ticket goes by when a save counts. But a solver that saves in the background may have computed more between the two, and that work isn't in the checkpoint. No send or receive is at stake, since one would get the save refused.
 
 ## Rules that must always hold
 1. After a recovery, no solver remembers receiving a message that its sender hasn't sent.
@@ -12,6 +12,8 @@
 6. A kill or a power cut at any moment, even during a recovery, leaves a group that can carry on.
 7. A solver is handed exactly the bytes that were sent or saved, or an error. Only files from before the group kept checksums go unchecked.
 8. Nothing that an attempt does after losing a message ever counts.
+9. If every receive in a group has `--or-save`, a solver's crash, alone, never sends it back past the checkpoint that it last saved or resumed from.
+10. Once `secure` has exited with 0, nothing done before its request is ever undone.
 
 ## Other rules
 - Solvers run under the supervisor, on one machine, as one user.
@@ -27,3 +29,7 @@
 - If a group's folder is removed, moved or replaced, or the link that `run` was given comes to lead elsewhere, that `run` and its solver's commands stop with an error. They leave the group that's now there alone.
 - A checkpoint, message or ledger that's missing or damaged is an error, and is never skipped. No spare checkpoint is kept.
 - A file whose entry in checksums/ is lost counts as damaged. One that's damaged after it was checked, while it's being handed over, is still an error, but by then the receive has counted or the attempt has begun.
+- A receive with `--or-save` that has reason to exit with 6 does so even if its next message is missing or damaged. The error comes when it asks again.
+- `secure` can't see what a solver has computed. So an attempt that it asked has lost work whenever it goes back to before the request, even if it had only just saved. It names every solver that has lost some by the time that it looks.
+- `secure` also exits with 1 for any other error, such as a full disk. Its `--wait` doesn't cut short a wait for recovery.lock.
+- `status` doesn't say that an attempt is asked to save once it has crashed, even while the recovery is still due.
