@@ -3,7 +3,7 @@
 import json { Json }
 import ./line { Line, Mark, Point, Timeline }
 
-part recovery, clearing, later, lemmas, losses, unchecked
+part recovery, clearing, later, lemmas, losses, spoiling, unchecked
 
 // Two names and two numbers have to fit in one file's name, with dots between them.
 pub type Name = Text where is_name(it), "has to be 1 to 100 letters, digits, - or _"

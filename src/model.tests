@@ -19,6 +19,7 @@ pub type Model {
   stamps: Int = 0,
   message_files: Map<Message, Int> = Map(),  // Each holds a stamp.
   cleared_files: Set<Message> = Set(),
+  has_ignored_advice: Bool = false,
 }
 
 pub fn Model.new(solvers: Size) -> Model { Model { diaries: List.filled(solvers, List<Entry>()) } }
@@ -100,9 +101,25 @@ pub fn Model.next_news(self, solver: Size, peer: Size) -> Entry? {
   none
 }
 
+// Whether some running solver's crash would cost that solver more, once this one had its next news.
+pub fn Model.would_spoil(self, solver: Size, peer: Size) -> Bool {
+  var after = copy self
+  after.diaries[solver].push(@next_news(solver, peer) else return false)
+  any other in 0..@diaries.size {
+    @diaries[other].last() is not some(:ended(_))
+      and after.most_kept([other])[other] < @most_kept([other])[other]
+  }
+}
+
+// How much of its diary a solver had written when it last saved. After a rollback, that's the
+// checkpoint that it resumed from.
+fn Model.last_saved(self, solver: Size) -> Int {
+  @diaries[solver].find_last_where(entry => entry is :saved(_)).map(at => at + 1) else 0
+}
+
 type GroupSize = Size where 1 <= it <= 6
 type Who = Size where it < 6  // In a smaller group, these wrap round.
-type Action = send(Who) | receive(Who) | save | finish
+type Action = send(Who) | receive(Who) | receive_or_save(Who) | save | finish
 type Step = act(Who, Action) | crash(List<Who>) | clear
 
 fn Model.act(edit self, edit real: Ledger, solver: Size, action: Action) {
@@ -121,6 +138,9 @@ fn Model.act(edit self, edit real: Ledger, solver: Size, action: Action) {
     :receive(who) => {
       peer = who % @diaries.size
       news = @next_news(solver, peer)
+      would_spoil = real.would_spoil(attempt, peer)
+      expect would_spoil == @would_spoil(solver, peer)
+      if would_spoil { @has_ignored_advice = true }
       match real.receive(attempt, peer) {
         some(:message(message)) => {
           expect news == :got(peer, @message_files[message])
@@ -131,6 +151,16 @@ fn Model.act(edit self, edit real: Ledger, solver: Size, action: Action) {
       }
 
       if news is some(entry) { @diaries[solver].push(entry) }
+    }
+    :receive_or_save(who) => {
+      peer = who % @diaries.size
+      if real.would_spoil(attempt, peer) {
+        expect @would_spoil(solver, peer)
+        @act(edit real, solver, :save)
+        expect not real.would_spoil(attempt, peer)
+      }
+
+      @act(edit real, solver, :receive(who))
     }
     :save => @diaries[solver].push(:saved(real.save(attempt)))
     :finish => {
@@ -190,6 +220,11 @@ fn compare(size: GroupSize, steps: [Step]) {
       if model.done.has(solver) { expect model.mark(solver) is :end }
     }
 
+    for solver, _ in model.running {
+      if model.has_ignored_advice { break }
+      expect model.most_kept([solver])[solver] == model.last_saved(solver)
+    }
+
     for attempt in model.past_attempts { expect real.save(attempt) fails AttemptIsOver {} }
   }
 }
@@ -228,4 +263,14 @@ test "the ledger agrees with the model in long runs of any size of group" (
   seed: u64,
 ) {
   compare(size, long_run(size, seed))
+}
+
+test "solvers that all offer to save never go back past their own last checkpoints" (
+  size: GroupSize,
+  seed: u64,
+) {
+  compare(size, long_run(size, seed).map(step => match step {
+    :act(solver, :receive(peer)) => Step.act(solver, :receive_or_save(peer))
+    else => step
+  }))
 }
