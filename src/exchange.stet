@@ -120,19 +120,21 @@ table Refusal    | reason: LogLine {
   overtaken      | "a send or a receive of this solver's counted after the save began"
 }
 
-pub type Arrival = message | end_of_messages | nothing
+pub type Arrival = message | end_of_messages | nothing | save_first
 
-// Passes the sender's next message to `print`, a piece at a time.
+// Passes the sender's next message to `print`, a piece at a time. With `or_save`, it may tell the
+// solver to save first, and then counts nothing.
 pub fn Group.receive(
   self,
   attempt: Attempt,
   sender: Size,
+  or_save: Bool,
   limit: Duration,
   print: fn([u8]) fails io.Error,
 ) -> Arrival {
   began = Clock.monotonic()
   loop {
-    arrival = @receive_now(attempt, sender, print) else continue
+    arrival = @receive_now(attempt, sender, or_save, print) else continue
     left = limit - (Clock.monotonic() - began)
     if arrival is not :nothing or left <= 0s { return arrival }
     _ = @wait_until(left, ledger => {
@@ -146,22 +148,26 @@ fn Group.receive_now(
   self,
   attempt: Attempt,
   sender: Size,
+  or_save: Bool,
   print: fn([u8]) fails io.Error,
 ) -> Arrival? {
   claim if succeeds and result is some(:message | :end_of_messages) { Group.write returned _ }
 
   seen = @read()
   if seen.next_delivery(sender, attempt.solver) is some(:message(message)) {
-    return if @hand_over(seen, attempt, message, print) { :message } else { none }
+    return @hand_over(seen, attempt, message, or_save, print)
   }
 
-  @take_turn((edit ledger, edit _news) => match ledger.receive(attempt, sender) {
-    some(:message(_)) => none
-    some(:end_of_messages) => {
-      @count(ledger)
-      some(Arrival.end_of_messages)
+  @take_turn((edit ledger, edit _news) => {
+    if or_save and ledger.would_spoil(attempt, sender) { return some(Arrival.save_first) }
+    match ledger.receive(attempt, sender) {
+      some(:message(_)) => none
+      some(:end_of_messages) => {
+        @count(ledger)
+        some(Arrival.end_of_messages)
+      }
+      none => some(Arrival.nothing)
     }
-    none => some(Arrival.nothing)
   })
 }
 

@@ -31,18 +31,24 @@ fn Group.list_printing(self) -> List<Text> {
   @folder.list_names("printing") catch io.Error { reason: :missing, .. } { [] }
 }
 
-// Checks a message, counts it and prints it. Returns false, and does nothing, if it's no longer the
-// attempt's next.
+// What came of trying to count a message. `counted` holds its locked file in printing/.
+type Counting = counted(io.File) | save_first | not_next
+
+// Checks a message, counts it and prints it, unless the solver is to save first. Returns none, and
+// does nothing, if it's no longer the attempt's next.
 fn Group.hand_over(
   self,
   seen: Ledger,
   attempt: Attempt,
   message: Message,
+  or_save: Bool,
   print: fn([u8]) fails io.Error,
-) -> Bool {
+) -> Arrival? {
   // A solver never knows more than the ledger says.
   claim before Checked.read_with { Group.write returned _ }
-  claim if succeeds and result { Group.write returned _ and Checked.read_with returned _ }
+  claim if succeeds and result is some(:message) {
+    Group.write returned _ and Checked.read_with returned _
+  }
 
   // A receive that ends between counting and printing the last byte leaves its file behind.
   claim before Group.count { last io.Folder.open_to_write(durable: false) returned _ }
@@ -53,24 +59,33 @@ fn Group.hand_over(
     message_file(seen, message),
     seen.message_has_checksum(message),
   ) catch e {
-    due = @take_turn((edit ledger, edit _news) => ledger.receive(attempt, message.sender))
-    if due == next { fail e }
-    return false
+    return @take_turn((edit ledger, edit _news) => {
+      if or_save and ledger.would_spoil(attempt, message.sender) { return some(Arrival.save_first) }
+      if ledger.receive(attempt, message.sender) == next { fail e }
+      none
+    })
   }
 
   name = printing_file(seen, Receipt { attempt, sender: message.sender, number: message.number })
-  _printing = @take_turn((edit ledger, edit _news) => {
-    if ledger.receive(attempt, message.sender) != next { return none }
+  counting = @take_turn((edit ledger, edit _news) => {
+    if or_save and ledger.would_spoil(attempt, message.sender) { return Counting.save_first }
+    if ledger.receive(attempt, message.sender) != next { return :not_next }
     @folder.make_folders("printing", durable: false)
     printing = @folder.open_to_write(name, durable: false)
     printing.lock()
     @count(ledger)
-    some(printing)
-  }) else return false
+    :counted(printing)
+  })
+
+  _printing = match take counting {
+    :counted(printing) => printing
+    :save_first => return :save_first
+    :not_next => return none
+  }
 
   contents.read_with(print)
   @folder.remove(name, durable: false)
-  true
+  :message
 }
 
 // The messages that running attempts have counted and not printed in full, whether or not they

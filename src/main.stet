@@ -36,6 +36,7 @@ Run is cli.Cli {
 
 data Receive {
   wait: Duration?,  // give up after this long
+  or_save: Bool,    // exit with 6 if the solver should save, and then ask again
 }
 
 type Names = List<Name> where it.size > 0, Set.of(it).size == it.size, "has a name twice"
@@ -44,14 +45,17 @@ type Names = List<Name> where it.size > 0, Set.of(it).size == it.size, "has a na
 const no_message: u8 = 3
 const sender_has_finished: u8 = 4
 const attempt_is_over: u8 = 5
+const save_first: u8 = 6
 
 fn receive(sender: Name, options: Receive) -> u8 {
   (group, attempt) = environment.caller()
   limit = options.wait else forever
-  match group.receive(attempt, group.find(sender), limit, piece => io.write_stdout(piece)) {
+  peer = group.find(sender)
+  match group.receive(attempt, peer, options.or_save, limit, piece => io.write_stdout(piece)) {
     :message => 0
     :end_of_messages => sender_has_finished
     :nothing => no_message
+    :save_first => save_first
   }
 }
 

@@ -371,8 +371,12 @@ const most_file_operations = 120  // Those of the supervisors that it wakes coun
 
 // Starts a command, and does `meanwhile` just before one of its file operations. The test runs once
 // for each of them. Returns the command, which has ended.
-fn at_each_step(command: Str, meanwhile: fn(HostProcess)) -> HostProcess {
-  operation = each(1..=most_file_operations)
+fn at_each_step(
+  command: Str,
+  meanwhile: fn(HostProcess),
+  most: Int = most_file_operations,
+) -> HostProcess {
+  operation = each(1..=most)
   process = start_command(command)
   (code, reached) = sim.pause_at_file_operation(
     operation,
@@ -381,7 +385,7 @@ fn at_each_step(command: Str, meanwhile: fn(HostProcess)) -> HostProcess {
     _ => meanwhile(process),
   )
 
-  if operation == most_file_operations { expect reached is none }  // So none was left out.
+  if operation == most { expect reached is none }  // So none was left out.
   expect code is not none
   process
 }
@@ -1209,5 +1213,155 @@ test "a solver that has finished but may go back keeps its messages" {
       expect stamps_in("messages").is_empty()
       expect status().contains("\ncable never read deck's message 1\n")
     }
+  })
+}
+
+// Starts a group whose solvers are all running. Any that's called brief finishes after 10 s.
+fn with_running(solvers: [Str], scene: fn(List<HostProcess>)) {
+  with_machine(() => {
+    expect run_command("init bridge {solvers.join(" ")}") == CommandResult {}
+    Exec.register("idle", Script { steps: [:sleep(24h)] })
+    Exec.register("brief", Script { steps: [:sleep(10s)] })
+    scene(solvers.map(name => start_solver(name, if name == "brief" { "brief" } else { "idle" })))
+  })
+}
+
+// Like `next`, but offers to save.
+fn offer(receiver: Str, sender: Str, attempt: Int = 1) -> Text {
+  outcome = run_command(from(receiver, "receive {sender} --or-save --wait 0s", attempt))
+  if outcome.exit_code == 6 { expect outcome.stderr == "" }
+  if outcome.exit_code == 0 { outcome.stdout } else { "{outcome.stdout}exit {outcome.exit_code}" }
+}
+
+fn expect_restart(supervisor: HostProcess, place: Str) {
+  expect becomes_true(1s, () => supervisor.stderr().ends_with("attempt 2 from {place}\n"))
+}
+
+// Solver a saves with a message that `peer` hasn't saved, and then sends `next_peer` a1.
+fn save_on_unsaved(peer: Str, next_peer: Str) {
+  send(peer, "a", "{peer}1")
+  expect offer("a", peer) == "{peer}1"
+  save("a", "state")
+  send("a", next_peer, "a1")
+}
+
+test "a receive that would spoil another's checkpoint asks for a save, which a plain one ignores" {
+  with_running(["a", "b"], solvers => {
+    save_on_unsaved("b", "b")
+    for _ in 0..2 { expect offer("b", "a") == "exit 6" }
+    expect status().contains("\nb is owed a's message 1\n") and not is_kept("printing/b.1.a.1")
+
+    takes_advice = each(true, false)
+    if takes_advice { save("b", "state") }
+    expect (if takes_advice { offer("b", "a") } else { next("b", "a") }) == "a1"
+    kill_solver(solvers[0])
+    for supervisor in [start_solver("a"), solvers[1]] {
+      expect_restart(supervisor, if takes_advice { "checkpoint 1" } else { "the beginning" })
+    }
+  })
+}
+
+type Variation = no_b1 | a_never_saves | a_sends_first | b_saves
+
+test "no save is asked for needlessly" {
+  with_running(["a", "b"], _ => {
+    variation = each(Variation.all)
+    if variation is not :no_b1 {
+      send("b", "a", "b1")
+      if variation is :b_saves { save("b", "state") }
+      expect offer("a", "b") == "b1"
+    }
+
+    if variation is :no_b1 | :b_saves { save("a", "state") }
+    send("a", "b", "a1")
+    if variation is :a_sends_first { save("a", "state") }
+    expect offer("b", "a") == "a1"
+  })
+}
+
+test "a solver's messages to itself ask for no save" {
+  with_running(["a"], _ => {
+    send("a", "a", "one")
+    save("a", "state")
+    send("a", "a", "two")
+    for text in ["one", "two", "exit 3"] { expect offer("a", "a") == text }
+  })
+}
+
+test "a checkpoint is looked after by the solver that closes the circle, however far round" {
+  with_running(["a", "b", "c"], solvers => {
+    save_on_unsaved("c", "b")
+    expect offer("b", "a") == "a1"
+    send("b", "c", "b1")
+    expect offer("c", "b") == "exit 6"
+    save("c", "state")
+    expect offer("c", "b") == "b1"
+
+    kill_solver(solvers[0])
+    expect_restart(start_solver("a"), "checkpoint 1")
+    expect_restart(solvers[1], "the beginning")
+    expect_restart(solvers[2], "checkpoint 1")
+  })
+}
+
+test "seeing a sender's end can spoil a checkpoint too" {
+  with_running(["a", "brief", "c"], solvers => {
+    save_on_unsaved("c", "brief")
+    expect offer("brief", "a") == "a1"
+    expect becomes_true(12s, () => solvers[1].stderr().contains("has finished"))
+    expect offer("c", "brief") == "exit 6"
+    save("c", "state")
+    for _ in 0..2 { expect offer("c", "brief") == "exit 4" }
+  })
+}
+
+test "an attempt that's over is told so, and not told to save" {
+  with_running(["a", "b"], solvers => {
+    save_on_unsaved("b", "b")
+    kill_solver(solvers[1])
+    expect offer("b", "a") == "exit 5"
+  })
+}
+
+test "a receive that asks for a save leaves a damaged message until it's asked again" {
+  with_running(["a", "b"], _ => {
+    save_on_unsaved("b", "b")
+    write_file("bridge/messages/a.b.1.1", "a2")
+    expect offer("b", "a") == "exit 6"
+    save("b", "state")
+    expect_damaged(from("b", "receive a --or-save"), "messages/a.b.1.1")
+  })
+}
+
+test "a receive that asks for a save gets no overlapping save refused" {
+  set_time_limit(120s)
+  with_running(["a", "b"], _ => {
+    save_on_unsaved("b", "b")
+    saving = at_each_step(from("b", "save state"), _ => {
+      _ = start_command(from("b", "receive a --or-save")).wait_for_exit(1s)
+    })
+
+    expect saving.exit_code() == 0
+  })
+}
+
+// Either of these two receives is harmless alone, and whichever counts second closes the circle.
+test "whichever step of one receive another is at, just one of them is told to save" {
+  set_time_limit(120s)
+  with_running(["a", "b", "c"], _ => {
+    send("c", "a", "c1")
+    expect offer("a", "c") == "c1"
+    save("a", "state")
+    send("a", "b", "a1")
+    send("b", "c", "b1")
+
+    receiving = at_each_step(from("b", "receive a --or-save"), most: 180, _ => {
+      _ = start_command(from("c", "receive b --or-save")).wait_for_exit(1s)
+    })
+
+    wait(1s)
+    again = offer("c", "b")
+    expect (receiving.exit_code(), again[..]) is (some(0), "exit 6") | (some(6), "exit 3")
+    expect status().contains("if a crashes now:\n  a goes back to checkpoint 1:")
   })
 }
