@@ -3,7 +3,7 @@
 import json { Json }
 import ./line { Line, Mark, Point, Timeline }
 
-part recovery, clearing, later, lemmas, losses, spoiling, unchecked
+part recovery, clearing, later, lemmas, losses, securing, spoiling, unchecked
 
 // Two names and two numbers have to fit in one file's name, with dots between them.
 pub type Name = Text where is_name(it), "has to be 1 to 100 letters, digits, - or _"
@@ -17,6 +17,9 @@ pub data Solver {
   checkpoints_saved: Size,
   // For each attempt, how many messages the solver had sent to each peer when it began.
   attempts: List<List<Size>>,
+  // The number of the checkpoint that each attempt began from, or 0 for the beginning. Attempts
+  // from before the program recorded this are left out.
+  resumed_from: List<Size> = [],
 }
 
 // One run of a solver's program, from its start until it finishes, crashes or is rolled back.
@@ -38,6 +41,8 @@ pub type Ledger {
   // This is none until the group keeps checksums, and empty if it always has.
   unchecked: List<Unchecked>? = none,
   losses: List<Receipt> = [],
+  // The attempts that were asked to save, and haven't. Some may have ended since.
+  asked: List<Attempt> = [],
 }
   // allow(slow-guard): the rule is about each pair of solvers, and so is the saved data.
   claim @solvers.size == @timelines.size and line.oldest_fit(@timelines)
@@ -188,6 +193,10 @@ pub fn Ledger.is_current(self, attempt: Attempt) -> Bool {
   @is_running(attempt.solver) and attempt.number == @solvers[attempt.solver].attempts.size
 }
 
+pub fn Ledger.latest_attempt(self, solver: Size) -> Attempt {
+  Attempt { solver, number: @solvers[solver].attempts.size }
+}
+
 // All of a solver's points but the one where it is now.
 spec fn Ledger.past(self, solver: Size) -> [Point] {
   @timelines[solver][..@timelines[solver].size - 1]
@@ -217,14 +226,29 @@ pub fn Ledger.start(edit self, solver: Size) -> Attempt {
   claim @has_moved_only(old self, solver) and @past(solver) == (old self).timelines[solver]
   claim every other, was in old @solvers {
     @solvers[other]
-      == if other == solver { Solver { ..was, attempts: @solvers[other].attempts } } else { was }
+      == if other == solver {
+        Solver {
+          ..was,
+          attempts: @solvers[other].attempts,
+          resumed_from: @solvers[other].resumed_from,
+        }
+      } else {
+        was
+      }
   }
 
+  claim any number: Size {
+    (old self).position(solver).mark.number() == number
+      and @solvers[solver].resumed_from == (old self).solvers[solver].resumed_from + [number]
+  }
+
+  from = @position(solver).mark.number() else panic("the solver is waiting at a saved point")
   point = Point { ..@position(solver), mark: :unsaved }
   @solvers[solver].attempts.push(point.sent)
+  @solvers[solver].resumed_from.push(from)
   @timelines[solver].push(point)
   proof carrying_on_needs_nothing_more(old self, self)
-  Attempt { solver, number: @solvers[solver].attempts.size }
+  @latest_attempt(solver)
 }
 
 pub fn Ledger.send(edit self, attempt: Attempt, receiver: Size) -> Message {
@@ -407,6 +431,7 @@ pub fn Ledger.save(edit self, attempt: Attempt) -> Size {
   now = @timelines[solver].size - 1
   @timelines[solver].insert(now, checkpoint)
   @solvers[solver].checkpoints_saved = number
+  @asked.retain(other => other != attempt)
   proof carrying_on_needs_nothing_more(old self, self)
   number
 }

@@ -10,6 +10,19 @@ pub type Mark =
   | unsaved  // The memory of a running solver, which a crash loses.
   | end
 
+// The checkpoint's number, or 0 for the beginning.
+pub fn Mark.number(self) -> Size? {
+  match self {
+    :beginning => 0
+    :checkpoint(number) => number
+    :unsaved | :end => none
+  }
+}
+
+pub fn Mark.is_before(self, checkpoint: Size) -> Bool {
+  @number() is some(number) and number < checkpoint
+}
+
 // How many messages a solver had sent to each of the others, and received from each.
 pub data Point { mark: Mark, sent: List<Size>, received: List<Size> }
 

@@ -1,15 +1,25 @@
 // Compares the ledger with a model that has no counts and no search. The model keeps a diary for
 // each solver, gives everything that's sent a stamp of its own, and tries every way to go back.
 import random
-import ./ledger { Attempt, AttemptIsOver, Ledger, Message, Name }
+import ./ledger { Attempt, AttemptIsOver, Goal, Ledger, Message, Name, Verdict }
 import ./line { Mark }
 
 pub type Entry =
   | sent(peer: Size, stamp: Int)
   | got(peer: Size, stamp: Int)
   | saved(Size)
+  | asked  // This stands for all that the solver had computed when it was asked to save.
   | ended(stamp: Int)
   | saw_end(peer: Size, stamp: Int)
+
+// A request to secure the group. `work` is how long each diary was, and `lost` has the solvers
+// whose diaries have since been cut shorter than that.
+type Request {
+  goals: List<Goal>,
+  work: List<Size>,
+  lost: Set<Size> = Set(),
+  was_secured: Bool = false,
+}
 
 pub type Model {
   pub diaries: List<List<Entry>>,
@@ -20,6 +30,7 @@ pub type Model {
   message_files: Map<Message, Int> = Map(),  // Each holds a stamp.
   cleared_files: Set<Message> = Set(),
   has_ignored_advice: Bool = false,
+  requests: List<Request> = [],
 }
 
 pub fn Model.new(solvers: Size) -> Model { Model { diaries: List.filled(solvers, List<Entry>()) } }
@@ -76,6 +87,9 @@ fn Model.crash(edit self, crashed: [Size]) {
   for solver in 0..@diaries.size {
     if crashed.has(solver) or kept[solver] < @diaries[solver].size { @stop(solver) }
     @diaries[solver].truncate(kept[solver])
+    for edit request in @requests {
+      if kept[solver] < request.work[solver] { request.lost.add(solver) }
+    }
   }
 }
 
@@ -117,10 +131,40 @@ fn Model.last_saved(self, solver: Size) -> Int {
   @diaries[solver].find_last_where(entry => entry is :saved(_)).map(at => at + 1) else 0
 }
 
+fn Model.ask(edit self, edit real: Ledger) {
+  for solver, _ in @running { @diaries[solver].push(:asked) }
+  @requests.push(Request { goals: real.ask_to_save(), work: @diaries.map(diary => diary.size) })
+}
+
+// A rollback cuts a diary off at a save, so a later attempt isn't asked.
+fn Model.is_asked(self, solver: Size) -> Bool {
+  @running.has(solver) and @diaries[solver][@last_saved(solver)..].has(:asked)
+}
+
+fn Model.compare_verdicts(edit self, real: Ledger) {
+  if @requests.is_empty() { return }
+  everyone = List.filled_by(@diaries.size, solver => Size(solver))
+  worst = @most_kept(everyone)
+  for edit request in @requests {
+    at_risk = everyone.filter(solver => worst[solver] < request.work[solver])
+    expected: Verdict = if not request.lost.is_empty() {
+      :lost(request.lost.keys().sorted())
+    } else if not at_risk.is_empty() {
+      :at_risk(at_risk)
+    } else {
+      :secured
+    }
+
+    expect real.verdict(request.goals) == expected
+    if request.was_secured { expect expected is :secured }
+    request.was_secured = expected is :secured
+  }
+}
+
 type GroupSize = Size where 1 <= it <= 6
 type Who = Size where it < 6  // In a smaller group, these wrap round.
 type Action = send(Who) | receive(Who) | receive_or_save(Who) | save | finish
-type Step = act(Who, Action) | crash(List<Who>) | clear
+type Step = act(Who, Action) | crash(List<Who>) | clear | secure
 
 fn Model.act(edit self, edit real: Ledger, solver: Size, action: Action) {
   if @mark(solver) is :end { return }
@@ -207,6 +251,7 @@ fn compare(size: GroupSize, steps: [Step]) {
     match step {
       :act(solver, action) => model.act(edit real, solver % size, action)
       :clear => model.clear(edit real)
+      :secure => model.ask(edit real)
       :crash(solvers) => {
         crashed = solvers.map(solver => Size(solver % size))
         real.recover(crashed)
@@ -218,8 +263,10 @@ fn compare(size: GroupSize, steps: [Step]) {
       expect real.position(solver).mark == model.mark(solver)
       if real.is_done(solver) { model.done.add(solver) }
       if model.done.has(solver) { expect model.mark(solver) is :end }
+      expect real.is_asked(real.latest_attempt(solver)) == model.is_asked(solver)
     }
 
+    model.compare_verdicts(real)
     for solver, _ in model.running {
       if model.has_ignored_advice { break }
       expect model.most_kept([solver])[solver] == model.last_saved(solver)
@@ -273,4 +320,13 @@ test "solvers that all offer to save never go back past their own last checkpoin
     :act(solver, :receive(peer)) => Step.act(solver, :receive_or_save(peer))
     else => step
   }))
+}
+
+test "requests to secure the group are judged as the model judges them" (
+  size: GroupSize,
+  seed: u64,
+) {
+  var rng = random.new(seed), steps = long_run(size, seed)
+  for _ in 0..6 { steps.insert(rng.below(steps.size), :secure) }
+  compare(size, steps)
 }
