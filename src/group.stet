@@ -18,11 +18,11 @@ import json
 import system { unquoted_line }
 import tasks
 import xxh
-import ./ledger { Attempt, AttemptIsOver, Delivery, Ledger, Message, Name, Receipt }
+import ./ledger { Attempt, AttemptIsOver, Delivery, Ledger, Message, Name, Receipt, Verdict }
 import ./line { Mark }
 import ./report
 
-part checksums, exchange, handover, sweeping, waiting
+part checksums, exchange, handover, requests, sweeping, waiting
 
 // Another group may come to be at the same path, and its attempts have the same numbers. So files
 // are reached through the open folder, and a group is known by its recovery lock's inode. No other

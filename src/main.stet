@@ -4,6 +4,7 @@ import exec
 import io
 import settings
 import sockets
+import system { unquoted_line }
 import ./environment
 import ./group { Group }
 import ./ledger { AttemptIsOver, Name }
@@ -16,6 +17,7 @@ type Request =
   | run(Run)  // run a solver, and start it again whenever it has to go back
   | recover(group: cli.File)  // recover from any crash now, and show the status
   | status(group: cli.File)  // show where each solver is, and what a crash would cost
+  | secure(group: cli.File, Secure)  // ask the solvers to save, and wait until their work is safe
   | send(receiver: Name, file: cli.File)  // in a solver: send a copy of the file
   | receive(sender: Name, Receive)  // in a solver: print the sender's next message
   | save(file: cli.File)  // in a solver: keep a copy of the file as a checkpoint
@@ -39,6 +41,10 @@ data Receive {
   or_save: Bool,    // exit with 6 if the solver should save, and then ask again
 }
 
+data Secure {
+  wait: Duration?,  // give up after this long
+}
+
 type Names = List<Name> where it.size > 0, Set.of(it).size == it.size, "has a name twice"
 
 // Exit codes that a solver can act on.
@@ -57,6 +63,24 @@ fn receive(sender: Name, options: Receive) -> u8 {
     :nothing => no_message
     :save_first => save_first
   }
+}
+
+fn secure(group: Group, options: Secure) -> u8 {
+  match group.secure(options.wait else forever) {
+    :secured => {
+      Console.print("secured")
+      0
+    }
+    :lost(solvers) => complain(1, "work from before the request was lost", group, solvers)
+    :at_risk(solvers) =>
+      complain(3, "work from before the request is still at risk", group, solvers)
+  }
+}
+
+fn complain(exit_code: u8, problem: LogLine, group: Group, solvers: [Size]) -> u8 {
+  ledger = group.read()
+  names = solvers.map(solver => ledger.name(solver)).join(", ")
+  io.report(exit_code, "together: {problem}: {unquoted_line(names)}")
 }
 
 fn print_status(group: Group) {
@@ -86,6 +110,7 @@ fn carry_out(request: Request) -> u8 {
       print_status(group)
     }
     :status(folder) => print_status(Group.open(folder.path()))
+    :secure(folder, options) => return secure(Group.open(folder.path()), options)
     :send(receiver, file) => {
       (group, attempt) = environment.caller()
       group.send(attempt, group.find(receiver), file.path())

@@ -1365,3 +1365,182 @@ test "whichever step of one receive another is at, just one of them is told to s
     expect status().contains("if a crashes now:\n  a goes back to checkpoint 1:")
   })
 }
+
+fn asked() -> List<Text> {
+  status().lines().filter_map(text => copy try text.strip_suffix(" is asked to save"))
+}
+
+// Returns once the request has been made.
+fn start_securing(options: Str = "") -> HostProcess {
+  securing = start_command("secure bridge {options}")
+  expect securing.wait_for_exit(1s) is none
+  securing
+}
+
+fn outcome_of(process: HostProcess) -> CommandResult {
+  exit_code = process.wait_for_exit(1s) else panic("the command is still waiting")
+  CommandResult { exit_code, stdout: process.stdout(), stderr: process.stderr() }
+}
+
+const secured = CommandResult { stdout: "secured\n" }
+
+fn at_risk(solvers: Str) -> CommandResult {
+  stderr = "together: work from before the request is still at risk: {solvers}\n"
+  CommandResult { exit_code: 3, stderr }
+}
+
+// The command may have done the recovery, and reported it first.
+fn expect_loss(securing: HostProcess, solvers: Str) {
+  outcome = outcome_of(securing)
+  expect outcome.exit_code == 1 and outcome.stdout == ""
+  expect outcome.stderr.ends_with("together: work from before the request was lost: {solvers}\n")
+}
+
+test "secure waits until a power cut could undo nothing, and not just until all have saved" {
+  with_running(["a", "b"], _ => {
+    securing = start_securing()
+    save("a", "state")
+    send("a", "b", "one")
+    expect next("b", "a") == "one"
+    save("b", "state")
+    expect asked() == [] and securing.wait_for_exit(1h) is none
+    save("a", "state")
+    expect outcome_of(securing) == secured
+  })
+}
+
+test "a recovery that undoes only later work leaves secure waiting" {
+  with_running(["a", "b"], solvers => {
+    securing = start_securing()
+    save("a", "state")
+    kill_solver(solvers[0])
+    expect_restart(start_solver("a"), "checkpoint 1")
+    expect asked() == ["b"] and securing.wait_for_exit(5s) is none
+    save("b", "state")
+    expect securing.wait_for_exit(100ms) == 0 and securing.stdout() == "secured\n"
+  })
+}
+
+test "secure names a solver that loses earlier work, and its next attempt isn't asked" {
+  with_running(["a", "b"], solvers => {
+    if each(true, false) { save("b", "state") }
+    securing = start_securing()
+    save("a", "state")
+    kill_solver(solvers[1])
+    expect_loss(securing, "b")
+    _ = start_solver("b")
+    expect asked() == []
+  })
+}
+
+test "a request outlasts its command, and each one asks afresh" {
+  with_running(["a", "b"], solvers => {
+    if each(true, false) {
+      expect run_command("secure bridge --wait 0s") == at_risk("a, b")
+    } else {
+      kill_solver(start_securing())
+    }
+
+    lines = status().lines().map(text => copy text)
+    expect lines[1].starts_with("b: in attempt 1;")
+    expect lines[2] == "a is asked to save" and lines[3] == "b is asked to save"
+
+    save("a", "state")
+    expect asked() == ["b"]
+    expect run_command("secure bridge --wait 0s") == at_risk("a, b") and asked() == ["a", "b"]
+
+    // An attempt that has crashed has ended, even if nobody has recovered yet.
+    holding_recovery_lock(() => for supervisor in solvers { kill_solver(supervisor) })
+    expect asked() == [] and status().contains("a recovery is due")
+  })
+}
+
+test "a group in which nothing is running is secured at once" {
+  with_bridge(() => {
+    expect run_command("secure bridge --wait 0s") == secured
+    for name in names {
+      expect run_command("run bridge {name} -- brief").exit_code == 0
+    }
+
+    expect run_command("secure bridge --wait 0s") == secured
+    expect_refusal("secure nowhere", 1, "has no group")
+  })
+}
+
+test "a crash that was due before the request is no loss" {
+  with_bridge(() => {
+    _ = entangle()
+    power_loss()
+    outcome = run_command("secure bridge --wait 0s")
+    expect outcome.exit_code == 0 and outcome.stdout == "secured\n"
+    expect outcome.stderr.contains("cable goes back to checkpoint 1")
+  })
+}
+
+test "a solver that has finished or stopped is at risk until the work that it used is saved" {
+  with_running(["a", "brief"], solvers => {
+    send("a", "brief", "one")
+    expect next("brief", "a") == "one"
+    if each(true, false) {
+      wait(11s)
+    } else {
+      save("brief", "state")
+      kill_solver(solvers[1])
+      wait(1s)
+    }
+
+    expect run_command("secure bridge --wait 0s") == at_risk("a, brief") and asked() == ["a"]
+    securing = start_securing()
+    if each(true, false) {
+      save("a", "state")
+      expect outcome_of(securing) == secured
+    } else {
+      kill_solver(solvers[0])
+      expect_loss(securing, "a, brief")
+    }
+  })
+}
+
+test "a finish answers a request as well as a save does" {
+  with_running(["brief"], _ => {
+    securing = start_securing()
+    expect securing.wait_for_exit(10s) == 0 and asked() == []
+  })
+}
+
+test "a refused save doesn't answer a request" {
+  with_message_waiting("idle", _ => {
+    securing = start_securing()
+    expect next("deck", "deck") == "load"
+    while_printing("bridge/printing/deck.1.deck.1", () => {
+      expect_refusal(from("deck", "save sent"), 1, "nothing was saved")
+      expect asked() == ["deck"] and securing.wait_for_exit(1s) is none
+    })
+  })
+}
+
+test "several requests at once are each judged by their own" {
+  with_running(["a", "b"], solvers => {
+    (first, hurried) = (start_securing(), start_securing("--wait 5s"))
+    save("a", "state")
+    second = start_securing()
+    expect hurried.wait_for_exit(2900ms) is none and outcome_of(hurried) == at_risk("b")
+
+    save("b", "state")
+    expect outcome_of(first) == secured and second.wait_for_exit(1s) is none
+    kill_solver(solvers[0])
+    expect_loss(second, "a")
+  })
+}
+
+test "a group that the program wrote before it kept requests can be secured" {
+  with_machine(() => {
+    Exec.register("idle", Script { steps: [:sleep(24h)] })
+    write_old_group()
+    expect run_command("secure bridge --wait 0s") == secured
+    a = start_solver("a")
+    securing = start_securing()
+    kill_solver(a)
+    expect_loss(securing, "a")
+  })
+}

@@ -66,6 +66,11 @@ fn forecast(ledger: Ledger, heading: Str, crashed: [Size]) -> List<Text> {
 
 pub fn status_lines(ledger: Ledger, crashed: [Size]) -> List<Text> {
   var lines = List.filled_by(ledger.solvers.size, solver => solver_line(ledger, solver))
+  for solver in 0..ledger.solvers.size {
+    if crashed.has(solver) or not ledger.is_asked(ledger.latest_attempt(solver)) { continue }
+    lines.push("{ledger.name(solver)} is asked to save")
+  }
+
   is_done = ledger.which_are_done()
   for span in ledger.owed() {
     fate = if is_done[span.receiver] { "never read" } else { "is owed" }
