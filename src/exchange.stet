@@ -138,7 +138,9 @@ pub fn Group.receive(
     left = limit - (Clock.monotonic() - began)
     if arrival is not :nothing or left <= 0s { return arrival }
     _ = @wait_until(left, ledger => {
-      not ledger.is_current(attempt) or ledger.next_delivery(sender, attempt.solver) is not none
+      not ledger.is_current(attempt)
+        or ledger.next_delivery(sender, attempt.solver) is not none
+        or (or_save and ledger.is_asked(attempt))
     }) else return :nothing
   }
 }
@@ -153,13 +155,16 @@ fn Group.receive_now(
 ) -> Arrival? {
   claim if succeeds and result is some(:message | :end_of_messages) { Group.write returned _ }
 
+  // An attempt that's asked to save is told at once, and not after a large message has been
+  // checked.
   seen = @read()
-  if seen.next_delivery(sender, attempt.solver) is some(:message(message)) {
+  is_asked = or_save and seen.is_asked(attempt)
+  if not is_asked and seen.next_delivery(sender, attempt.solver) is some(:message(message)) {
     return @hand_over(seen, attempt, message, or_save, print)
   }
 
   @take_turn((edit ledger, edit _news) => {
-    if or_save and ledger.would_spoil(attempt, sender) { return some(Arrival.save_first) }
+    if or_save and ledger.should_save(attempt, sender) { return some(Arrival.save_first) }
     match ledger.receive(attempt, sender) {
       some(:message(_)) => none
       some(:end_of_messages) => {

@@ -60,7 +60,7 @@ fn Group.hand_over(
     seen.message_has_checksum(message),
   ) catch e {
     return @take_turn((edit ledger, edit _news) => {
-      if or_save and ledger.would_spoil(attempt, message.sender) { return some(Arrival.save_first) }
+      if or_save and ledger.should_save(attempt, message.sender) { return some(Arrival.save_first) }
       if ledger.receive(attempt, message.sender) == next { fail e }
       none
     })
@@ -68,7 +68,7 @@ fn Group.hand_over(
 
   name = printing_file(seen, Receipt { attempt, sender: message.sender, number: message.number })
   counting = @take_turn((edit ledger, edit _news) => {
-    if or_save and ledger.would_spoil(attempt, message.sender) { return Counting.save_first }
+    if or_save and ledger.should_save(attempt, message.sender) { return Counting.save_first }
     if ledger.receive(attempt, message.sender) != next { return :not_next }
     @folder.make_folders("printing", durable: false)
     printing = @folder.open_to_write(name, durable: false)

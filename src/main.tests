@@ -1544,3 +1544,102 @@ test "a group that the program wrote before it kept requests can be secured" {
     expect_loss(securing, "a")
   })
 }
+
+test "a receive that offers to save is told to by secure, even while it waits" {
+  with_running(["a", "b"], solvers => {
+    send("a", "b", "one")
+    expect offer("b", "a") == "one"
+    waiting = start_command(from("b", "receive a --or-save"))
+    plain = start_command(from("b", "receive a"))
+    expect waiting.wait_for_exit(1200ms) is none
+
+    securing = start_command("secure bridge")
+    expect waiting.wait_for_exit(100ms) == 6 and waiting.stdout() + waiting.stderr() == ""
+    expect plain.wait_for_exit(1s) is none and asked() == ["a", "b"]
+    kill_solver(plain)
+    save("b", "b-state")
+    expect asked() == ["a"] and offer("a", "b") == "exit 6" and next("a", "b") == "exit 3"
+    save("a", "a-state")
+    expect outcome_of(securing) == secured
+
+    for supervisor in solvers { kill_solver(supervisor) }
+    for name in ["a", "b"] { expect_restart(start_solver(name), "checkpoint 1") }
+    expect offer("b", "a", 2) == "exit 3"
+  })
+}
+
+test "being asked to save comes after an attempt's end, and before any delivery" {
+  with_running(["a", "brief"], solvers => {
+    send("brief", "a", "one")
+    wait(11s)
+    for delivery in ["one", "exit 4"] {
+      expect run_command("secure bridge --wait 0s") == at_risk("a")
+      expect offer("a", "brief") == "exit 6"
+      save("a", "state")
+      expect offer("a", "brief") == delivery
+    }
+
+    expect run_command("secure bridge --wait 0s") == at_risk("a")
+    kill_solver(solvers[0])
+    expect offer("a", "brief") == "exit 5"
+  })
+}
+
+test "at whichever step of a receive a request comes, no message counts between it and the save" {
+  set_time_limit(120s)
+  with_running(["a"], _ => {
+    send("a", "a", "one")
+    receiving = at_each_step(from("a", "receive a --or-save"), _ => {
+      is_made = start_command("secure bridge --wait 0s").wait_for_exit(1s) == 3
+      if is_made and status().contains("a is owed") { write_file("asked-first", "") }
+    })
+
+    was_asked_first = read_file("asked-first") is not none
+    expect outcome_of(receiving)
+      == if was_asked_first {
+        CommandResult { exit_code: 6 }
+      } else {
+        CommandResult { stdout: "one" }
+      }
+  })
+}
+
+// The save is killed at each step, so its ledger may be there to read without being on the disk.
+test "once secure has exited with 0, a power cut undoes nothing" {
+  set_time_limit(120s)
+  with_running(["a"], _ => {
+    write_file("state", "late")
+    securing = start_securing("--wait 10s")
+    _ = at_each_step(from("a", "save state"), most: 250, process => process.signal(:kill))
+    exit_code = securing.wait_for_exit(1m)
+    expect exit_code == if asked().is_empty() { 0 } else { 3 }
+
+    power_loss()
+    _ = start_solver("a")
+    if exit_code == 0 { expect stored("attempts/a.2/checkpoint") == "late" }
+  })
+}
+
+// Waits for a message that never comes, and saves when it's told to.
+fn save_when_told(solver: Str) {
+  expect run_command(from(solver, "receive {solver} --or-save")).exit_code == 6
+  save(solver, "{solver}-state")
+}
+
+test "a request, offers and saves at the same time end in a secured group" {
+  set_time_limit(120s)
+  with_running(["a", "b"], _ => {
+    (outcome, _, _) = simulate(
+      only: [],
+      () => tasks.all(
+        () => run_command("secure bridge"),
+        () => save_when_told("a"),
+        () => save_when_told("b"),
+      ),
+    )
+
+    expect outcome.exit_code == 0 and outcome.stdout == "secured\n"
+    power_loss()
+    for name in ["a", "b"] { expect_restart(start_solver(name), "checkpoint 1") }
+  })
+}

@@ -198,10 +198,11 @@ fn Model.act(edit self, edit real: Ledger, solver: Size, action: Action) {
     }
     :receive_or_save(who) => {
       peer = who % @diaries.size
-      if real.would_spoil(attempt, peer) {
-        expect @would_spoil(solver, peer)
+      should_save = real.should_save(attempt, peer)
+      expect should_save == (@is_asked(solver) or @would_spoil(solver, peer))
+      if should_save {
         @act(edit real, solver, :save)
-        expect not real.would_spoil(attempt, peer)
+        expect not real.should_save(attempt, peer)
       }
 
       @act(edit real, solver, :receive(who))

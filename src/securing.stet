@@ -17,6 +17,14 @@ pub fn Ledger.is_asked(self, attempt: Attempt) -> Bool {
   @is_current(attempt) and @asked.has(attempt)
 }
 
+// Whether a receive that offers to save is told to. Fails with AttemptIsOver if the attempt is
+// over.
+pub fn Ledger.should_save(self, attempt: Attempt, sender: Size) -> Bool {
+  require attempt.solver < @solvers.size, sender < @solvers.size
+
+  @is_asked(attempt) or @would_spoil(attempt, sender)
+}
+
 // Asks every running attempt to save, and returns each solver's goal.
 pub fn Ledger.ask_to_save(edit self) -> List<Goal> {
   running = @everyone().filter(solver => @is_running(solver))
