@@ -109,6 +109,7 @@ pub fn Ledger.clear_unneeded(edit self) {
   proof clearing_keeps_restarts(before, @timelines, lines, kept)
   proof same_restarts_settle_alike(before, @timelines, everyone, worst)
   proof same_restarts_need_alike(old self, self)
+  proof clearing_spoils_nothing(old self, self, lines, kept)
 }
 
 // The messages that are owed now, or would be after some crash, to a solver that isn't done.

@@ -164,6 +164,10 @@ fn Group.receive_now(
   }
 
   @take_turn((edit ledger, edit _news) => {
+    claim before Group.write(_, counted) {
+      if or_save { counted.heeds_advice(old ledger, attempt) }
+    }
+
     if or_save and ledger.should_save(attempt, sender) { return some(Arrival.save_first) }
     match ledger.receive(attempt, sender) {
       some(:message(_)) => none

@@ -68,6 +68,10 @@ fn Group.hand_over(
 
   name = printing_file(seen, Receipt { attempt, sender: message.sender, number: message.number })
   counting = @take_turn((edit ledger, edit _news) => {
+    claim before Group.write(_, counted) {
+      if or_save { counted.heeds_advice(old ledger, attempt) }
+    }
+
     if or_save and ledger.should_save(attempt, message.sender) { return Counting.save_first }
     if ledger.receive(attempt, message.sender) != next { return :not_next }
     @folder.make_folders("printing", durable: false)

@@ -84,6 +84,9 @@ pub type Ledger {
     }
   }
 
+  // Only a receive can spoil a checkpoint.
+  claim every method except [receive] { @spoils_nothing(old self) }
+
   // The record of attempts only grows, so what was abandoned stays abandoned.
   claim every method {
     @solvers.size == (old self).solvers.size and every solver, was in (old self).solvers {
@@ -248,6 +251,7 @@ pub fn Ledger.start(edit self, solver: Size) -> Attempt {
   @solvers[solver].resumed_from.push(from)
   @timelines[solver].push(point)
   proof carrying_on_needs_nothing_more(old self, self)
+  proof new_point_spoils_nothing(old self, self, solver)
   @latest_attempt(solver)
 }
 
@@ -433,6 +437,7 @@ pub fn Ledger.save(edit self, attempt: Attempt) -> Size {
   @solvers[solver].checkpoints_saved = number
   @asked.retain(other => other != attempt)
   proof carrying_on_needs_nothing_more(old self, self)
+  proof new_point_spoils_nothing(old self, self, solver)
   number
 }
 

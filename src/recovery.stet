@@ -58,10 +58,16 @@ pub fn Ledger.recover(edit self, crashed: [Size]) {
     }
   }
 
+  // A solver whose checkpoint isn't spoiled, and which crashes alone, goes back just to there.
+  claim if crashed is [solver] and solver < before.size and (old self).is_running(solver) {
+    is_unspoiled(before, solver) == (@timelines[solver].size == before[solver].size - 1)
+  }
+
   restart = @restart_line(crashed)
   @timelines =
     List.filled_by(restart.size, solver => copy @timelines[solver][..restart[solver] + 1])
   proof recovering_needs_nothing_more(old self, self, crashed, restart)
+  proof recovering_spoils_nothing(old self, self, restart)
 }
 
 // Describes what `recover` would do.

@@ -21,8 +21,20 @@ pub fn Ledger.is_asked(self, attempt: Attempt) -> Bool {
 // over.
 pub fn Ledger.should_save(self, attempt: Attempt, sender: Size) -> Bool {
   require attempt.solver < @solvers.size, sender < @solvers.size
+  claim succeeds == @is_current(attempt)
+  claim if succeeds {
+    result == (@is_asked(attempt) or @after_receive(attempt, sender).is_costlier(self))
+  }
 
   @is_asked(attempt) or @would_spoil(attempt, sender)
+}
+
+// What holds of any delivery that counts after an offer to save.
+pub spec fn Ledger.heeds_advice(self, was: Ledger, attempt: Attempt) -> Bool {
+  attempt.solver < was.solvers.size
+    and not was.is_asked(attempt)
+    and not @is_costlier(was)
+    and @spoils_nothing(was)
 }
 
 // Asks every running attempt to save, and returns each solver's goal.

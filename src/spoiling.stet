@@ -5,17 +5,124 @@
 // back only to there, and takes back nothing that it had sent.
 part of ledger
 
+// If the solver is running, its crash alone would take it back only to the point that it last saved
+// or resumed from.
+spec fn is_unspoiled(timelines: [Timeline], solver: Int) -> Bool {
+  if solver < 0 or solver >= timelines.size { return true }
+  timeline = timelines[solver]
+  now = timeline.last() else return true
+  now.mark is not :unsaved or any points: Line {
+    line.fits(timelines, points) and points[solver] == timeline.size - 2
+  }
+}
+
+spec fn Ledger.spoils_nothing(self, was: Ledger) -> Bool {
+  every solver in 0..@timelines.size {
+    if is_unspoiled(was.timelines, solver) { is_unspoiled(@timelines, solver) }
+  }
+}
+
+// Some running solver's crash, alone, sends it further back than it did in `was`.
+spec fn Ledger.is_costlier(self, was: Ledger) -> Bool {
+  any solver in 0..@timelines.size {
+    any now: Line, before: Line {
+      is_restart_line(@timelines, now, [solver])
+        and is_restart_line(was.timelines, before, [solver])
+        and solver < was.timelines.size
+        and was.is_running(solver)
+        and now[solver] < before[solver]
+    }
+  }
+}
+
+fn Ledger.after_receive(self, attempt: Attempt, sender: Size) -> Ledger {
+  require attempt.solver < @solvers.size, sender < @solvers.size
+
+  var after = copy self
+  _ = after.receive(attempt, sender)
+  after
+}
+
 // Whether some running solver's crash would send that solver further back, once the attempt had
 // taken its next delivery, than it would now. Fails with AttemptIsOver if it can't take any.
 pub fn Ledger.would_spoil(self, attempt: Attempt, sender: Size) -> Bool {
   require attempt.solver < @solvers.size, sender < @solvers.size
+  claim succeeds == @is_current(attempt)
+  claim if succeeds { result == @after_receive(attempt, sender).is_costlier(self) }
+  claim if succeeds and not result { @after_receive(attempt, sender).spoils_nothing(self) }
 
-  var after = copy self
-  _ = after.receive(attempt, sender) else return false
+  after = @after_receive(attempt, sender)
+  if after.position(attempt.solver) == @position(attempt.solver) { return false }
   for solver in 0..@solvers.size {
     if not @is_running(solver) { continue }
     if after.restart_line([solver])[solver] < @restart_line([solver])[solver] { return true }
   }
 
   false
+}
+
+// A start or a save adds a point with the solver's present counts, so every line still fits.
+proof fn new_point_spoils_nothing(was: Ledger, now: Ledger, mover: Size) {
+  require mover < was.timelines.size, now.has_moved_only(was, mover)
+  require now.timelines[mover].size == was.timelines[mover].size + 1
+  require every at, point in was.timelines[mover] {
+    now.timelines[mover][at].sent == point.sent
+      and now.timelines[mover][at].received == point.received
+  }
+
+  claim now.spoils_nothing(was)
+
+  prove every points: Line {
+    if line.fits(was.timelines, points) { line.fits(now.timelines, points) }
+  }
+
+  present = was.timelines.map(points => Size(points.size - 1))
+  prove line.fits(was.timelines, present)
+  prove is_unspoiled(now.timelines, mover)
+}
+
+// A solver that's still running fits the earlier of its own line and the recovery's.
+proof fn recovering_spoils_nothing(was: Ledger, now: Ledger, restart: Line) {
+  require line.fits(was.timelines, restart), now.timelines.size == restart.size
+  require every solver in 0..restart.size {
+    now.timelines[solver] == was.timelines[solver][..restart[solver] + 1]
+  }
+
+  claim now.spoils_nothing(was)
+
+  prove every solver in 0..restart.size {
+    every points: Line {
+      if now.is_running(solver)
+          and line.fits(was.timelines, points)
+          and points[solver] == was.timelines[solver].size - 2 {
+        is_unspoiled(now.timelines, solver)
+      }
+    }
+  } by {
+    earlier = range_list(0, restart.size).map(other => Size(min(points[other], restart[other])))
+    prove every other in 0..restart.size { earlier[other] == min(points[other], restart[other]) }
+    prove line.fits(was.timelines, earlier)
+    prove line.fits(now.timelines, earlier)
+    prove earlier[solver] == now.timelines[solver].size - 2
+  }
+}
+
+proof fn clearing_spoils_nothing(was: Ledger, now: Ledger, lines: [Line], kept: [List<Size>]) {
+  require is_cleared(was.timelines, now.timelines, lines, kept)
+  require every indexes in kept { indexes.size <= Size.max_items() }
+  require every solver in 0..kept.size { now.position(solver) == was.position(solver) }
+  claim now.spoils_nothing(was)
+
+  prove every solver in 0..kept.size {
+    if now.is_running(solver) and is_unspoiled(was.timelines, solver) {
+      is_unspoiled(now.timelines, solver)
+    }
+  } by {
+    own = lines[solver]
+    prove own[solver] == was.timelines[solver].size - 2
+    same = range_list(0, kept.size).map(other => Size(kept[other].find(own[other]) else 0))
+    prove has_same_points(now.timelines, same, was.timelines, own)
+    prove line.fits(now.timelines, same)
+    prove same[solver] == now.timelines[solver].size - 2
+  }
 }
