@@ -110,6 +110,7 @@ pub fn Ledger.clear_unneeded(edit self) {
   proof same_restarts_settle_alike(before, @timelines, everyone, worst)
   proof same_restarts_need_alike(old self, self)
   proof clearing_spoils_nothing(old self, self, lines, kept)
+  proof clearing_keeps_secured(old self, self, everyone, worst)
 }
 
 // The messages that are owed now, or would be after some crash, to a solver that isn't done.

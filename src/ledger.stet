@@ -57,6 +57,11 @@ pub type Ledger {
     has_numbers_up_to(timeline, @solvers[solver].checkpoints_saved)
   }
 
+  claim every timeline in @timelines { has_numbers_in_order(timeline) }
+  claim every attempt in @asked {
+    attempt.solver < @solvers.size and attempt.number <= @solvers[attempt.solver].attempts.size
+  }
+
   claim every timeline in @timelines { has_end_counted(timeline) }
   claim every solver, timeline in @timelines {
     has_attempts_recorded(timeline[timeline.size - 1], @solvers[solver].attempts)
@@ -86,6 +91,22 @@ pub type Ledger {
 
   // Only a receive can spoil a checkpoint.
   claim every method except [receive] { @spoils_nothing(old self) }
+
+  // An attempt stays asked until it saves or ends, and no other comes to be asked.
+  claim every method except [ask_to_save, save] {
+    every solver in 0..@solvers.size {
+      every number: Size {
+        attempt = Attempt { solver, number }
+        @is_asked(attempt) == ((old self).is_asked(attempt) and @is_current(attempt))
+      }
+    }
+  }
+
+  // Work counts as lost just from when its solver is sent back past it, whatever happens later.
+  claim every method { @remembers_losses(old self) }
+
+  // Work that's secured stays secured.
+  claim every method { @keeps_secured(old self) }
 
   // The record of attempts only grows, so what was abandoned stays abandoned.
   claim every method {
@@ -117,6 +138,14 @@ spec fn has_marks_in_order(timeline: [Point]) -> Bool {
 spec fn has_numbers_up_to(timeline: [Point], highest: Size) -> Bool {
   every point in timeline {
     if point.mark is :checkpoint(number) { number <= highest }
+  }
+}
+
+spec fn has_numbers_in_order(timeline: [Point]) -> Bool {
+  every later in 0..timeline.size {
+    every earlier in 0..later {
+      if timeline[later].mark.number() is some(number) { timeline[earlier].mark.is_before(number) }
+    }
   }
 }
 
@@ -426,6 +455,14 @@ pub fn Ledger.save(edit self, attempt: Attempt) -> Size {
       } else {
         record
       }
+  }
+
+  // It answers this attempt's request to save, and nobody else's.
+  claim every other in 0..@solvers.size {
+    every number: Size {
+      any_attempt = Attempt { solver: other, number }
+      @is_asked(any_attempt) == ((old self).is_asked(any_attempt) and any_attempt != attempt)
+    }
   }
 
   if not @is_current(attempt) { fail AttemptIsOver {} }
