@@ -100,10 +100,7 @@ proof fn recovering_spoils_nothing(was: Ledger, now: Ledger, restart: Line) {
     }
   } by {
     earlier = range_list(0, restart.size).map(other => Size(min(points[other], restart[other])))
-    prove every other in 0..restart.size { earlier[other] == min(points[other], restart[other]) }
-    prove line.fits(was.timelines, earlier)
     prove line.fits(now.timelines, earlier)
-    prove earlier[solver] == now.timelines[solver].size - 2
   }
 }
 
