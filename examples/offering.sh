@@ -1,8 +1,8 @@
 #!/bin/sh
 # offering.sh FROM TO EVERY
 #
-# A toy solver that offers to save. In each of 500 rounds it sends its value to one neighbor and adds
-# in the other's. It saves after every EVERY rounds, and when it's told to. Deck crashes once.
+# A toy solver that offers to save. In each of 500 rounds it sends its value to one neighbor and
+# adds in the other's. It saves after every EVERY rounds, and when it's told to. Deck crashes once.
 set -eu
 from=$1 to=$2 every=$3
 scratch=$TOGETHER_SOLVER.scratch
