@@ -53,12 +53,56 @@ pub fn Ledger.would_spoil(self, attempt: Attempt, sender: Size) -> Bool {
 
   after = @after_receive(attempt, sender)
   if after.position(attempt.solver) == @position(attempt.solver) { return false }
+
+  // This runs under the recovery lock, so it makes only the searches that could matter.
+  receiver_crash = @restart_line([attempt.solver])
+  proof delivery_costs_at_most_a_crash(self, after, attempt.solver, receiver_crash)
   for solver in 0..@solvers.size {
-    if not @is_running(solver) { continue }
-    if after.restart_line([solver])[solver] < @restart_line([solver])[solver] { return true }
+    last_saved = @timelines[solver].size - 2
+    if not @is_running(solver) or receiver_crash[solver] >= last_saved { continue }
+    then = after.restart_line([solver])[solver]
+    if then < last_saved and then < @restart_line([solver])[solver] { return true }
   }
 
+  proof same_cost_spoils_nothing(self, after)
   false
+}
+
+proof fn same_cost_spoils_nothing(was: Ledger, now: Ledger) {
+  require not now.is_costlier(was), now.timelines.size == was.timelines.size
+  require every solver, timeline in was.timelines {
+    now.timelines[solver].size == timeline.size and now.is_running(solver) == was.is_running(solver)
+  }
+
+  claim now.spoils_nothing(was)
+
+  prove every solver in 0..now.timelines.size {
+    if was.is_running(solver) and is_unspoiled(was.timelines, solver) {
+      is_unspoiled(now.timelines, solver)
+    }
+  } by {
+    prove now.restart_line([solver])[solver] >= was.restart_line([solver])[solver]
+  }
+}
+
+// At worst, a delivery adds the receiver's crash to another solver's.
+proof fn delivery_costs_at_most_a_crash(was: Ledger, now: Ledger, receiver: Size, lost: Line) {
+  require receiver < was.timelines.size, was.is_running(receiver)
+  require now.has_moved_only(was, receiver), now.past(receiver) == was.past(receiver)
+  require is_restart_line(was.timelines, lost, [receiver])
+  claim every solver in 0..lost.size {
+    every after: Line, before: Line {
+      if is_restart_line(now.timelines, after, [solver])
+          and is_restart_line(was.timelines, before, [solver]) {
+        after[solver] >= min(before[solver], lost[solver])
+      }
+    }
+  } by {
+    both = range_list(0, lost.size).map(other => Size(min(before[other], lost[other])))
+    prove line.fits(was.timelines, both)
+    prove has_same_points(now.timelines, both, was.timelines, both)
+    prove line.fits(now.timelines, both) and survives(now.timelines, both, [solver])
+  }
 }
 
 // A start or a save adds a point with the solver's present counts, so every line still fits.
