@@ -1,10 +1,10 @@
 # Notes
 
 ## Open questions
-- Should a save that began before `secure`'s request, and counts after it, answer that request? Here it does, since the ticket goes by when a save counts. But a solver that saves in the background may have computed more between the two, and that work isn't in the checkpoint. No send or receive is at stake, since one would get the save refused.
+- Should a solver go back if a message that it only peeked at is abandoned? The ticket doesn't say. Here it does, by rule 1, since it may have acted on what it read. So a peek can cost as much in a rollback as a receive, though the message stays owed.
 
 ## Rules that must always hold
-1. After a recovery, no solver remembers receiving a message that its sender hasn't sent.
+1. After a recovery, no solver remembers receiving, or peeking at, a message that its sender hasn't sent.
 2. Nobody rolls back further than consistency requires.
 3. A file left from an abandoned attempt is never accepted as a new message.
 4. Every message that's still owed is delivered, once and in order. A solver that's done is owed nothing.
@@ -12,14 +12,15 @@
 6. A kill or a power cut at any moment, even during a recovery, leaves a group that can carry on.
 7. A solver is handed exactly the bytes that were sent or saved, or an error. Only files from before the group kept checksums go unchecked.
 8. Nothing that an attempt does after losing a message ever counts.
-9. If every receive in a group has `--or-save`, a solver's crash, alone, never sends it back past the checkpoint that it last saved or resumed from.
+9. If every receive in a group, peeks included, has `--or-save`, a solver's crash, alone, never sends it back past the checkpoint that it last saved or resumed from.
 10. Once `secure` has exited with 0, nothing done before its request is ever undone.
+11. A peek never uses up a message. However often it has been peeked at, in whole or in part, it's still delivered once and in order.
 
 ## Other rules
 - Solvers run under the supervisor, on one machine, as one user.
 - `init` needs a new or empty folder, and fixes the group's solvers for good. It refuses a group that has lost its ledger, since the next sweep would remove its checkpoints. A name is 1 to 100 ASCII letters, digits, `-` or `_`, so that two fit in a file's name.
 - Anything in the group's checkpoints/, messages/, checksums/, printing/ or attempts/ that isn't needed is removed at each start, save, finish and recovery. That includes the last checkpoint of a solver that has finished for good, so a solver syncs its results elsewhere before it exits. An abandoned attempt keeps its folder, and so its copy of the checkpoint, until it has stopped.
-- A solver that has finished still goes back if it used an abandoned message, and so does any solver that `receive` told of its end.
+- A solver that has finished still goes back if it used an abandoned message, and so does any solver that `receive` told of its end, with or without `--peek`.
 - A solver is stopped by SIGTERM, and SIGKILL 5 s later. Whatever it leaves running when it exits is killed, and a line on standard error says so. That's the job of its parent process, `stet-exec`. If that is killed, the solver's children outlive it, and may run beside the next attempt.
 - A solver that exits while a receive of its own is still printing has lost that message. So has one whose receive is killed just after its last byte, since that looks the same. The supervisor notices a loss within half a second, if no command does first.
 - A command waits as long as it takes for recovery.lock, and says so on standard error after 10 s.
@@ -33,3 +34,5 @@
 - `secure` can't see what a solver has computed. So an attempt that it asked has lost work whenever it goes back to before the request, even if it had only just saved. It names every solver that has lost some by the time that it looks.
 - `secure` also exits with 1 for any other error, such as a full disk. Its `--wait` doesn't cut short a wait for recovery.lock.
 - `status` doesn't say that an attempt is asked to save once it has crashed, even while the recovery is still due.
+- A peek ties its solver to the message from just before it prints, so it does even if it then prints nothing.
+- A message that was only peeked at isn't listed among those that a solver gets "again" after a rollback. If its receiver is done, `status` says that it was never read.
