@@ -152,12 +152,12 @@ pub fn Ledger.needed_messages(self) -> Set<Message> {
   @messages_owed_on(lines)
 }
 
-// The message stands, and at these points it has been sent and not received.
+// The message stands, and at these points it has been sent and not taken.
 spec fn Ledger.is_owed(self, message: Message, points: [Size]) -> Bool {
   (sender, receiver) = (message.sender, message.receiver)
   line.is_line(@timelines, points)
     and @stands(message)
-    and @timelines[receiver][points[receiver]].received[sender] < message.number
+    and @timelines[receiver][points[receiver]].taken_from(sender) < message.number
     and message.number <= @timelines[sender][points[sender]].messages_to(receiver)
 }
 
@@ -182,7 +182,7 @@ fn Ledger.messages_owed_on(self, lines: [Line]) -> Set<Message> {
     every message: Message {
       if @is_owed(message, points) {
         (sender, receiver) = (message.sender, message.receiver)
-        first = @timelines[receiver][points[receiver]].received[sender] + 1
+        first = @timelines[receiver][points[receiver]].taken_from(sender) + 1
         last = @timelines[sender][points[sender]].messages_to(receiver)
         is_backlog(@timelines, points, Span { sender, receiver, first, last })
       }

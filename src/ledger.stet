@@ -32,6 +32,9 @@ pub data Message { sender: Size, receiver: Size, number: Size, attempt: Size }
 
 pub type Delivery = message(Message) | end_of_messages
 
+// Whether a receive uses up its message, or leaves it owed.
+pub type Intent = consume | peek
+
 // The attempt has finished, crashed or been rolled back, so nothing that it does counts any more.
 pub data AttemptIsOver {}
 
@@ -367,7 +370,7 @@ spec fn Ledger.has_same_messages(self, was: Ledger) -> Bool {
 
 // What the receiver would get if it asked now, or none if it would have to wait.
 pub fn Ledger.next_delivery(self, sender: Size, receiver: Size) -> Delivery? {
-  number = @position(receiver).received[sender] + 1
+  number = @position(receiver).taken_from(sender) + 1
   if number <= @position(sender).messages_to(receiver) {
     :message(@message(sender, receiver, number))
   } else if @has_finished(sender) {
@@ -377,9 +380,14 @@ pub fn Ledger.next_delivery(self, sender: Size, receiver: Size) -> Delivery? {
   }
 }
 
-pub fn Ledger.receive(edit self, attempt: Attempt, sender: Size) -> Delivery? {
+pub fn Ledger.receive(
+  edit self,
+  attempt: Attempt,
+  sender: Size,
+  intent: Intent = :consume,
+) -> Delivery? {
   require attempt.solver < @solvers.size, sender < @solvers.size
-  spec had = (old self).position(attempt.solver).received[sender]
+  spec had = (old self).position(attempt.solver).taken_from(sender)
   spec is_owed = had < (old self).position(sender).messages_to(attempt.solver)
   claim succeeds == (old self).is_current(attempt)
   claim if fails or result is none { identical(self, old self) }
@@ -422,7 +430,14 @@ pub fn Ledger.receive(edit self, attempt: Attempt, sender: Size) -> Delivery? {
   }
 
   now = @timelines[receiver].size - 1
-  @timelines[receiver][now].received[sender] = received
+  edit position = @timelines[receiver][now]
+  position.received[sender] = received
+  if intent is :peek and delivery is :message(_) {
+    position.peeked.push_unique(sender)
+  } else {
+    position.peeked.retain(other => other != sender)
+  }
+
   proof carrying_on_needs_nothing_more(old self, self)
   delivery
 }

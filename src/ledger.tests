@@ -215,3 +215,35 @@ test "just the files that were made since checksums began have them" (
     if not ledger.keeps_checksums() { ledger.begin_checksums() }
   }
 }
+
+test "a message that was only peeked at stays owed, and is kept, even past a checkpoint" {
+  var ledger = bridge()
+  message = ledger.send(first(deck), cable)
+  for _ in 0..2 {
+    expect ledger.receive(first(cable), deck, :peek) == :message(message)
+  }
+
+  for solver in 0..3 { _ = ledger.save(first(solver)) }
+  ledger.clear_unneeded()
+  expect ledger.owed() == [Span { sender: deck, receiver: cable, first: 1, last: 1 }]
+  expect ledger.needed_messages().has(message) and ledger.plan([cable]).replays == []
+  expect json.try_decode<Ledger>(json.encode(ledger)) == ledger
+
+  ledger.recover([cable])
+  second = ledger.start(cable)
+  expect ledger.receive(second, deck) == :message(message) and ledger.receive(second, deck) is none
+}
+
+test "a solver goes back if a message that it peeked at is abandoned" {
+  var ledger = bridge()
+  _ = ledger.save(first(cable))
+  _ = ledger.send(first(deck), cable)
+  _ = ledger.receive(first(cable), deck, :peek)
+  _ = ledger.save(first(cable))
+  expect ledger.plan([deck]) == Plan {
+    rollbacks: [
+      Rollback { solver: deck, to: :beginning, causes: [:crashed] },
+      Rollback { solver: cable, to: :checkpoint(1), causes: [:used_message(deck, 1)] },
+    ],
+  }
+}

@@ -24,7 +24,19 @@ pub fn Mark.is_before(self, checkpoint: Size) -> Bool {
 }
 
 // How many messages a solver had sent to each of the others, and received from each.
-pub data Point { mark: Mark, sent: List<Size>, received: List<Size> }
+pub data Point {
+  mark: Mark,
+  sent: List<Size>,
+  // A message counts here from its first peek, since the solver may act on what it has read.
+  received: List<Size>,
+  // The senders whose last message in `received` was only peeked at, and is still owed.
+  peeked: List<Size> = [],
+}
+
+// How many of a peer's messages the solver had used up.
+pub fn Point.taken_from(self, peer: Size) -> Int {
+  if @peeked.has(peer) { @received[peer] - 1 } else { @received[peer] }
+}
 
 // How many message files the solver had sent to a peer. Its end is counted as sent, but has no
 // file.

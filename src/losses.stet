@@ -4,11 +4,11 @@ part of ledger
 // An attempt's receive of one message.
 pub data Receipt { attempt: Attempt, sender: Size, number: Size }
 
-// Whether the running attempt has counted this message. Seeing a sender's end counts as a number
-// too, but that's no message.
+// Whether the running attempt has used up this message, which a peek doesn't do. Seeing a sender's
+// end counts as a number too, but that's no message.
 pub fn Ledger.has_counted(self, receipt: Receipt) -> Bool {
   receiver = receipt.attempt.solver
-  receipt.number <= @position(receiver).received[receipt.sender]
+  receipt.number <= @position(receiver).taken_from(receipt.sender)
     and receipt.number <= @position(receipt.sender).messages_to(receiver)
 }
 

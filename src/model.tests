@@ -1,12 +1,13 @@
 // Compares the ledger with a model that has no counts and no search. The model keeps a diary for
 // each solver, gives everything that's sent a stamp of its own, and tries every way to go back.
 import random
-import ./ledger { Attempt, AttemptIsOver, Goal, Ledger, Message, Name, Verdict }
+import ./ledger { Attempt, AttemptIsOver, Goal, Intent, Ledger, Message, Name, Verdict }
 import ./line { Mark }
 
 pub type Entry =
   | sent(peer: Size, stamp: Int)
   | got(peer: Size, stamp: Int)
+  | peeked(peer: Size, stamp: Int)
   | saved(Size)
   | asked  // This stands for all that the solver had computed when it was asked to save.
   | ended(stamp: Int)
@@ -50,7 +51,7 @@ fn Model.choices(self, solver: Size, crashed: [Size]) -> List<Size> {
 fn Model.is_consistent(self, kept: [Size]) -> Bool {
   every solver, size in kept {
     @diaries[solver][..size].all(entry => match entry {
-      :got(peer, stamp) if peer < kept.size =>
+      :got(peer, stamp) | :peeked(peer, stamp) if peer < kept.size =>
         @diaries[peer][..kept[peer]].has(:sent(solver, stamp))
       :saw_end(peer, stamp) if peer < kept.size => @diaries[peer][..kept[peer]].has(:ended(stamp))
       else => true
@@ -163,7 +164,7 @@ fn Model.compare_verdicts(edit self, real: Ledger) {
 
 type GroupSize = Size where 1 <= it <= 6
 type Who = Size where it < 6  // In a smaller group, these wrap round.
-type Action = send(Who) | receive(Who) | receive_or_save(Who) | save | finish
+type Action = send(Who) | receive(Who, Intent) | receive_or_save(Who, Intent) | save | finish
 type Step = act(Who, Action) | crash(List<Who>) | clear | secure
 
 fn Model.act(edit self, edit real: Ledger, solver: Size, action: Action) {
@@ -179,13 +180,13 @@ fn Model.act(edit self, edit real: Ledger, solver: Size, action: Action) {
       @message_files[message] = @stamps
       @diaries[solver].push(:sent(peer, @stamps))
     }
-    :receive(who) => {
+    :receive(who, intent) => {
       peer = who % @diaries.size
       news = @next_news(solver, peer)
       would_spoil = real.would_spoil(attempt, peer)
       expect would_spoil == @would_spoil(solver, peer)
       if would_spoil { @has_ignored_advice = true }
-      match real.receive(attempt, peer) {
+      match real.receive(attempt, peer, intent) {
         some(:message(message)) => {
           expect news == :got(peer, @message_files[message])
           expect not @cleared_files.has(message)
@@ -194,9 +195,13 @@ fn Model.act(edit self, edit real: Ledger, solver: Size, action: Action) {
         none => expect news is none
       }
 
-      if news is some(entry) { @diaries[solver].push(entry) }
+      match news {
+        some(:got(_, stamp)) if intent is :peek => @diaries[solver].push(:peeked(peer, stamp))
+        some(entry) => @diaries[solver].push(entry)
+        none => {}
+      }
     }
-    :receive_or_save(who) => {
+    :receive_or_save(who, intent) => {
       peer = who % @diaries.size
       should_save = real.should_save(attempt, peer)
       expect should_save == (@is_asked(solver) or @would_spoil(solver, peer))
@@ -205,7 +210,7 @@ fn Model.act(edit self, edit real: Ledger, solver: Size, action: Action) {
         expect not real.should_save(attempt, peer)
       }
 
-      @act(edit real, solver, :receive(who))
+      @act(edit real, solver, :receive(who, intent))
     }
     :save => @diaries[solver].push(:saved(real.save(attempt)))
     :finish => {
@@ -293,7 +298,7 @@ fn long_run(size: GroupSize, seed: u64) -> List<Step> {
     (solver, peer) = (Who(rng.below(size)), Who(rng.below(size)))
     match rng.below(100) {
       0..=29 => Step.act(solver, :send(peer))
-      30..=71 => :act(solver, :receive(peer))
+      30..=71 => :act(solver, :receive(peer, :consume))
       72..=79 => :clear
       80..=94 => :act(solver, :save)
       95 => :act(solver, :finish)
@@ -313,14 +318,18 @@ test "the ledger agrees with the model in long runs of any size of group" (
   compare(size, long_run(size, seed))
 }
 
+fn with_offers(steps: [Step]) -> List<Step> {
+  steps.map(step => match step {
+    :act(solver, :receive(peer, intent)) => Step.act(solver, :receive_or_save(peer, intent))
+    else => step
+  })
+}
+
 test "solvers that all offer to save never go back past their own last checkpoints" (
   size: GroupSize,
   seed: u64,
 ) {
-  compare(size, long_run(size, seed).map(step => match step {
-    :act(solver, :receive(peer)) => Step.act(solver, :receive_or_save(peer))
-    else => step
-  }))
+  compare(size, with_offers(long_run(size, seed)))
 }
 
 test "requests to secure the group are judged as the model judges them" (
@@ -330,4 +339,19 @@ test "requests to secure the group are judged as the model judges them" (
   var rng = random.new(seed), steps = long_run(size, seed)
   for _ in 0..6 { steps.insert(rng.below(steps.size), :secure) }
   compare(size, steps)
+}
+
+test "the ledger agrees with the model in long runs where half the receives are peeks" (
+  size: GroupSize,
+  seed: u64,
+  all_offer: Bool,
+) {
+  var rng = random.new(seed), steps = long_run(size, seed)
+  for edit step in steps {
+    :act(solver, :receive(peer, _)) = step else continue
+    if rng.below(2) == 0 { step = :act(solver, :receive(peer, :peek)) }
+  }
+
+  steps.insert(rng.below(steps.size), :secure)
+  compare(size, if all_offer { with_offers(steps) } else { steps })
 }

@@ -12,7 +12,7 @@ pub data Rollback { solver: Size, to: Mark, causes: List<Cause> }
 // The messages from `first` to `last`, inclusive.
 pub data Span { sender: Size, receiver: Size, first: Size, last: Size }
 
-// `replays` are the messages that were received once already, and will be received again.
+// `replays` are the messages that were taken once already, and will be received again.
 pub data Plan { rollbacks: List<Rollback> = [], replays: List<Span> = [] }
 
 // The line needs nothing that a crashed solver had only in its memory.
@@ -83,7 +83,7 @@ pub fn Ledger.plan(self, crashed: [Size]) -> Plan {
   }
 
   for span in @owed_on(restart) {
-    last = min(span.last, @position(span.receiver).received[span.sender])
+    last = min(span.last, @position(span.receiver).taken_from(span.sender))
     if span.first <= last { plan.replays.push(Span { ..span, last }) }
   }
 
@@ -103,19 +103,19 @@ fn Ledger.obstacle(self, points: [Size], solver: Size) -> Cause? {
   none
 }
 
-// Whether a span has just the messages that its sender has sent and its receiver hasn't received.
+// Whether a span has just the messages that its sender has sent and its receiver hasn't taken.
 spec fn is_backlog(timelines: [Timeline], points: [Size], span: Span) -> Bool {
   (sender, receiver) = (span.sender, span.receiver)
   line.is_well_formed(timelines)
     and line.is_line(timelines, points)
     and sender < points.size
     and receiver < points.size
-    and span.first == timelines[receiver][points[receiver]].received[sender] + 1
+    and span.first == timelines[receiver][points[receiver]].taken_from(sender) + 1
     and span.last == timelines[sender][points[sender]].messages_to(receiver)
     and span.first <= span.last
 }
 
-// The messages that have been sent and not received, at these points.
+// The messages that have been sent and not taken, at these points.
 fn Ledger.owed_on(self, points: [Size]) -> List<Span> {
   proved require line.is_line(@timelines, points)
   claim every span: Span { result.has(span) == is_backlog(@timelines, points, span) }
@@ -128,7 +128,7 @@ fn Ledger.owed_on(self, points: [Size]) -> List<Span> {
         spans.has(span) == (is_backlog(@timelines, points, span) and is_done)
       }
 
-      first = @timelines[receiver][points[receiver]].received[sender] + 1
+      first = @timelines[receiver][points[receiver]].taken_from(sender) + 1
       last = @timelines[sender][points[sender]].messages_to(receiver)
       if first <= last { spans.push(Span { sender, receiver, first, last }) }
     }
