@@ -128,13 +128,14 @@ pub fn Group.receive(
   self,
   attempt: Attempt,
   sender: Size,
+  intent: Intent,
   or_save: Bool,
   limit: Duration,
   print: fn([u8]) fails io.Error,
 ) -> Arrival {
   began = Clock.monotonic()
   loop {
-    arrival = @receive_now(attempt, sender, or_save, print) else continue
+    arrival = @receive_now(attempt, sender, intent, or_save, print) else continue
     left = limit - (Clock.monotonic() - began)
     if arrival is not :nothing or left <= 0s { return arrival }
     _ = @wait_until(left, ledger => {
@@ -150,6 +151,7 @@ fn Group.receive_now(
   self,
   attempt: Attempt,
   sender: Size,
+  intent: Intent,
   or_save: Bool,
   print: fn([u8]) fails io.Error,
 ) -> Arrival? {
@@ -160,7 +162,7 @@ fn Group.receive_now(
   seen = @read()
   is_asked = or_save and seen.is_asked(attempt)
   if not is_asked and seen.next_delivery(sender, attempt.solver) is some(:message(message)) {
-    return @hand_over(seen, attempt, message, or_save, print)
+    return @hand_over(seen, attempt, message, intent, or_save, print)
   }
 
   @take_turn((edit ledger, edit _news) => {
@@ -169,7 +171,7 @@ fn Group.receive_now(
     }
 
     if or_save and ledger.should_save(attempt, sender) { return some(Arrival.save_first) }
-    match ledger.receive(attempt, sender) {
+    match ledger.receive(attempt, sender, intent) {
       some(:message(_)) => none
       some(:end_of_messages) => {
         @count(ledger)

@@ -18,7 +18,9 @@ import json
 import system { unquoted_line }
 import tasks
 import xxh
-import ./ledger { Attempt, AttemptIsOver, Delivery, Ledger, Message, Name, Receipt, Verdict }
+import ./ledger {
+  Attempt, AttemptIsOver, Delivery, Intent, Ledger, Message, Name, Receipt, Verdict,
+}
 import ./line { Mark }
 import ./report
 

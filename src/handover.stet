@@ -3,7 +3,7 @@
 //
 // A receive makes a file and locks it before it counts, and removes it once it has printed. So a
 // file that's left with a free lock shows a loss, however the receive ended. It needn't be durable,
-// since a power cut ends the attempt anyway.
+// since a power cut ends the attempt anyway. A peek has nothing to lose, and makes no file.
 part of group
 
 fn printing_file(ledger: Ledger, receipt: Receipt) -> Text {
@@ -32,7 +32,7 @@ fn Group.list_printing(self) -> List<Text> {
 }
 
 // What came of trying to count a message. `counted` holds its locked file in printing/.
-type Counting = counted(io.File) | save_first | not_next
+type Counting = counted(io.File) | peeked | save_first | not_next
 
 // Checks a message, counts it and prints it, unless the solver is to save first. Returns none, and
 // does nothing, if it's no longer the attempt's next.
@@ -41,6 +41,7 @@ fn Group.hand_over(
   seen: Ledger,
   attempt: Attempt,
   message: Message,
+  intent: Intent,
   or_save: Bool,
   print: fn([u8]) fails io.Error,
 ) -> Arrival? {
@@ -61,7 +62,7 @@ fn Group.hand_over(
   ) catch e {
     return @take_turn((edit ledger, edit _news) => {
       if or_save and ledger.should_save(attempt, message.sender) { return some(Arrival.save_first) }
-      if ledger.receive(attempt, message.sender) == next { fail e }
+      if ledger.receive(attempt, message.sender, intent) == next { fail e }
       none
     })
   }
@@ -73,7 +74,12 @@ fn Group.hand_over(
     }
 
     if or_save and ledger.should_save(attempt, message.sender) { return Counting.save_first }
-    if ledger.receive(attempt, message.sender) != next { return :not_next }
+    if ledger.receive(attempt, message.sender, intent) != next { return :not_next }
+    if intent is :peek {
+      @write(ledger)  // Unlike `count`, this leaves a signal free to end the peek.
+      return :peeked
+    }
+
     @folder.make_folders("printing", durable: false)
     printing = @folder.open_to_write(name, durable: false)
     printing.lock()
@@ -83,6 +89,10 @@ fn Group.hand_over(
 
   _printing = match take counting {
     :counted(printing) => printing
+    :peeked => {
+      contents.read_with(print)
+      return :message
+    }
     :save_first => return :save_first
     :not_next => return none
   }

@@ -7,7 +7,7 @@ import sockets
 import system { unquoted_line }
 import ./environment
 import ./group { Group }
-import ./ledger { AttemptIsOver, Name }
+import ./ledger { AttemptIsOver, Intent, Name }
 import ./report
 import ./supervisor
 
@@ -39,6 +39,7 @@ Run is cli.Cli {
 data Receive {
   wait: Duration?,  // give up after this long
   or_save: Bool,    // exit with 6 if the solver should save, and then ask again
+  peek: Bool,       // leave the message owed, so that the next receive prints it again
 }
 
 data Secure {
@@ -57,7 +58,10 @@ fn receive(sender: Name, options: Receive) -> u8 {
   (group, attempt) = environment.caller()
   limit = options.wait else forever
   peer = group.find(sender)
-  match group.receive(attempt, peer, options.or_save, limit, piece => io.write_stdout(piece)) {
+  intent: Intent = if options.peek { :peek } else { :consume }
+  arrival =
+    group.receive(attempt, peer, intent, options.or_save, limit, piece => io.write_stdout(piece))
+  match arrival {
     :message => 0
     :end_of_messages => sender_has_finished
     :nothing => no_message

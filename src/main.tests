@@ -1643,3 +1643,125 @@ test "a request, offers and saves at the same time end in a secured group" {
     for name in ["a", "b"] { expect_restart(start_solver(name), "checkpoint 1") }
   })
 }
+
+// Like `next`, but b peeks at a's message.
+fn peek(options: Str = "", attempt: Int = 1) -> Text {
+  outcome = run_command(from("b", "receive a --peek --wait 0s {options}", attempt))
+  if outcome.exit_code == 0 { outcome.stdout } else { "{outcome.stdout}exit {outcome.exit_code}" }
+}
+
+test "the help lists --peek" {
+  with_machine(() => expect run_command("receive --help").stdout.contains("--peek"))
+}
+
+test "a peek prints the next message, and leaves it owed" {
+  with_running(["a", "b"], _ => {
+    for text in ["one", "two"] { send("a", "b", text) }
+    for _ in 0..2 { expect peek() == "one" }
+    expect status().contains("\nb is owed a's messages 1 to 2\n")
+    expect next("b", "a") == "one" and peek() == "two" and next("b", "a") == "two"
+    expect peek() == "exit 3"
+  })
+}
+
+test "a peek waits for a message, and tells of the sender's end only once that's taken" {
+  with_running(["brief", "b"], solvers => {
+    peeking = from("b", "receive brief --peek")
+    waiting = start_command(peeking)
+    expect waiting.wait_for_exit(1s) is none
+    send("brief", "b", "one")
+    expect outcome_of(waiting) == CommandResult { stdout: "one" }
+
+    expect solvers[0].wait_for_exit(1m) == 0
+    expect run_command(peeking) == CommandResult { stdout: "one" } and next("b", "brief") == "one"
+    expect run_command(peeking) == CommandResult { exit_code: 4 } and next("b", "brief") == "exit 4"
+  })
+}
+
+test "a message that was peeked at before a save is still owed after a crash" {
+  with_running(["a", "b"], solvers => {
+    send("a", "b", "one")
+    expect peek() == "one"
+    save("b", "state")
+    kill_solver(solvers[1])
+    expect_restart(start_solver("b"), "checkpoint 1")
+    expect status().starts_with("a: in attempt 1;") and peek() == "exit 5"
+    for text in ["one", "exit 3"] { expect next("b", "a", 2) == text }
+  })
+}
+
+test "a peek prints none of a damaged message, until it's put back" {
+  with_running(["a", "b"], _ => {
+    send("a", "b", "one")
+    write_file("bridge/messages/a.b.1.1", "onf")
+    expect_damaged(from("b", "receive a --peek"), "messages/a.b.1.1")
+    expect not status().contains("abandoned")
+    write_file("bridge/messages/a.b.1.1", "one")
+    expect peek() == "one" and next("b", "a") == "one"
+  })
+}
+
+test "a peek that offers to save is told to by secure" {
+  with_running(["a", "b"], _ => {
+    send("a", "b", "one")
+    securing = start_securing()
+    expect peek("--or-save") == "exit 6"
+    for name in ["a", "b"] { save(name, "state") }
+    expect outcome_of(securing) == secured
+    expect peek("--or-save") == "one" and next("b", "a") == "one"
+  })
+}
+
+test "a peek that would spoil another's checkpoint asks for a save, which a plain one ignores" {
+  with_running(["a", "b"], solvers => {
+    save_on_unsaved("b", "b")
+    expect peek("--or-save") == "exit 6"
+    takes_advice = each(true, false)
+    if takes_advice { save("b", "state") }
+    expect peek(if takes_advice { "--or-save" } else { "" }) == "a1"
+
+    // Taking it too would cost nobody any more.
+    if each(true, false) { expect offer("b", "a") == "a1" }
+    kill_solver(solvers[0])
+    for supervisor in [start_solver("a"), solvers[1]] {
+      expect_restart(supervisor, if takes_advice { "checkpoint 1" } else { "the beginning" })
+    }
+  })
+}
+
+test "a solver that peeked at an abandoned message goes back, and gets the new one" {
+  with_running(["a", "b"], solvers => {
+    save("b", "before")
+    send("a", "b", "stale")
+    expect peek() == "stale"
+    if each(true, false) { save("b", "after") }
+    expect status().contains("b goes back to checkpoint 1: it used a's abandoned message 1")
+
+    kill_solver(solvers[0])
+    _ = start_solver("a")
+    expect_restart(solvers[1], "checkpoint 1")
+    send("a", "b", "fresh", attempt: 2)
+    expect peek(attempt: 2) == "fresh" and next("b", "a", 2) == "fresh"
+  })
+}
+
+test "a solver that a peek told of a sender's end goes back with that sender" {
+  with_running(["a", "brief", "b"], solvers => {
+    send("a", "brief", "one")
+    expect next("brief", "a") == "one"
+    expect run_command(from("b", "receive brief --peek")) == CommandResult { exit_code: 4 }
+    kill_solver(solvers[0])
+    expect_restart(solvers[2], "the beginning")
+  })
+}
+
+test "a solver that finishes after a peek is done only once that message is saved" {
+  with_running(["a", "brief"], solvers => {
+    send("a", "brief", "one")
+    expect run_command(from("brief", "receive a --peek")).stdout == "one"
+    expect solvers[1].wait_for_exit(20s) is none
+    save("a", "state")
+    expect solvers[1].wait_for_exit(1s) == 0 and stamps_in("messages").is_empty()
+    expect status().contains("\nbrief never read a's message 1\n")
+  })
+}
