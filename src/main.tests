@@ -664,6 +664,17 @@ fn Rehearsal.receive(edit self, solver: Size, peer: Size) {
   }
 }
 
+fn Rehearsal.peek(edit self, solver: Size, peer: Size) {
+  command = "receive {names[peer]} --peek --wait 0s"
+  outcome = run_command(from(names[solver], command, @attempts[solver]))
+  if @model.next_news(solver, peer) is some(:got(_, stamp)) {
+    expect outcome == CommandResult { stdout: "{stamp}" }
+    @model.diaries[solver].push(:peeked(peer, stamp))
+  } else {
+    expect outcome == CommandResult { exit_code: 3 }
+  }
+}
+
 fn Rehearsal.save(edit self, solver: Size) {
   @stamps += 1
   save(names[solver], "{@stamps}", @attempts[solver])
@@ -737,7 +748,10 @@ test "the files, deliveries and restarts agree with the model" (seed: u64) {
       (solver, peer) = (Size(rng.below(3)), Size(rng.below(3)))
       match rng.below(20) {
         0..=5 => group.send(solver, peer)
-        6..=13 => group.receive(solver, peer)
+        6..=13 => {
+          if rng.below(2) == 0 { group.peek(Size(rng.below(3)), solver) }
+          group.receive(solver, peer)
+        }
         14..=17 => group.save(solver)
         18 => {
           kill_solver(group.supervisors[solver])
@@ -1763,5 +1777,119 @@ test "a solver that finishes after a peek is done only once that message is save
     save("a", "state")
     expect solvers[1].wait_for_exit(1s) == 0 and stamps_in("messages").is_empty()
     expect status().contains("\nbrief never read a's message 1\n")
+  })
+}
+
+fn expect_nothing_lost() {
+  wait(1s)
+  save("deck", "later")
+  for text in ["load", "exit 3"] { expect next("deck", "deck") == text }
+}
+
+test "a peek that's killed or loses its reader at any step loses nothing, and isn't a crash" {
+  set_time_limit(120s)
+  with_message_waiting("idle", _ => {
+    signal: unix.SignalKind? = each(some(unix.SignalKind.kill), some(unix.SignalKind.term), none)
+    peeking = at_each_step(from("deck", "receive deck --peek"), process => {
+      if signal is some(kind) { process.signal(kind) } else { process.close_output() }
+    })
+
+    if signal is none {
+      expect peeking.exit_code() == if peeking.stdout() == "load" { 0 } else { 1 }
+    }
+
+    expect_nothing_lost()
+  })
+}
+
+test "a peek on a failing disk loses nothing" {
+  set_time_limit(120s)
+  with_message_waiting("idle", deck => {
+    outcome = simulate(only: [:error], () => run_command(from("deck", "receive deck --peek")))
+    expect outcome.exit_code == 1 or (outcome.exit_code == 0 and outcome.stdout == "load")
+
+    // A failing disk may have ended the supervisor too.
+    wait(10s)
+    if deck.exit_code() is none {
+      expect_nothing_lost()
+    } else {
+      _ = start_solver("deck")
+      for text in ["load", "exit 3"] { expect next("deck", "deck", 2) == text }
+    }
+  })
+}
+
+test "a peek doesn't turn a receive that failed without counting into a loss" {
+  with_message_waiting("idle", _ => {
+    main_host().edit_disk(disk => disk.failing_syncs = 1)
+    expect next("deck", "deck") == "exit 1" and is_kept("printing/deck.1.deck.1")
+    expect run_command(from("deck", "receive deck --peek")) == CommandResult { stdout: "load" }
+    expect_nothing_lost()
+  })
+}
+
+test "a receive that loses a message which it had peeked at still crashes its attempt" {
+  with_message_waiting("idle", deck => {
+    expect run_command(from("deck", "receive deck --peek")).stdout == "load"
+    receive_in_vain("deck", "deck")
+    expect_restart(deck, "checkpoint 1")
+    expect deck.stderr().contains(deck_lost_one) and next("deck", "deck", 2) == "load"
+  })
+}
+
+test "whichever step of a peek its sender crashes at, nobody carries on with an abandoned message" {
+  set_time_limit(120s)
+  with_running(["a", "b"], solvers => {
+    send("a", "b", "one")
+    peeking = at_each_step(from("b", "receive a --peek --wait 0s"), most: 180, _ => {
+      kill_solver(solvers[0])
+      _ = start_command("recover bridge").wait_for_exit(1s)
+    })
+
+    kill_solver(solvers[0])
+    expect (peeking.exit_code(), peeking.stdout()[..], next("b", "a")[..]) is (
+      some(0),
+      "one",
+      "exit 5",
+    ) | (some(3), "", "exit 3")
+  })
+}
+
+test "a save is overtaken by the first peek at a message or by its taking, and not by another peek" {
+  set_time_limit(120s)
+  with_running(["a", "b"], _ => {
+    send("a", "b", "one")
+    (has_peeked, options) = each((false, "--peek"), (true, "--peek"), (true, ""))
+    if has_peeked { expect peek() == "one" }
+    write_file("state", "")
+    saving = at_each_step(from("b", "save state"), _ => {
+      is_copying = not stamps_in("attempts").is_empty()
+      has_ended = start_command(from("b", "receive a {options}")).wait_for_exit(1s) == 0
+      if is_copying and has_ended { write_file("overlapped", "") }
+    })
+
+    if has_peeked and options == "--peek" {
+      expect saving.exit_code() == 0
+    } else if read_file("overlapped") is not none {
+      expect saving.exit_code() == 1 and saving.stderr().contains("nothing was saved")
+    }
+  })
+}
+
+test "peeks, receives and a save at the same time lose and repeat nothing" {
+  set_time_limit(120s)
+  with_running(["a", "b"], _ => {
+    for text in ["one", "two", "three"] { send("a", "b", text) }
+    (peeks, taken, _) = simulate(
+      only: [],
+      () => tasks.all(
+        () => tasks.map_index(2, _ => peek()),
+        () => [next("b", "a"), next("b", "a")].join(" "),
+        () => save_until_accepted("b", "state"),
+      ),
+    )
+
+    expect peeks.all(text => text is "one" | "two" | "three") and taken == "one two"
+    for text in ["three", "exit 3"] { expect next("b", "a") == text }
   })
 }
