@@ -170,6 +170,8 @@ fn Group.receive_now(
       if or_save { counted.heeds_advice(old ledger, attempt) }
     }
 
+    claim before Group.write(_, counted) { counted.has_same_owed(old ledger) }
+
     if or_save and ledger.should_save(attempt, sender) { return some(Arrival.save_first) }
     match ledger.receive(attempt, sender, intent) {
       some(:message(_)) => none

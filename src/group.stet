@@ -20,6 +20,7 @@ import tasks
 import xxh
 import ./ledger {
   Attempt, AttemptIsOver, Delivery, Intent, Ledger, Message, Name, Receipt, Verdict,
+  peeking_costs_the_same,
 }
 import ./line { Mark }
 import ./report

@@ -73,9 +73,21 @@ fn Group.hand_over(
       if or_save { counted.heeds_advice(old ledger, attempt) }
     }
 
+    // A peek uses up no message, and only a peek goes without a file.
+    claim before Group.write(_, counted) {
+      if intent is :peek {
+        counted.has_same_owed(old ledger)
+      } else {
+        io.Folder.open_to_write returned _
+      }
+    }
+
+    claim if intent is :peek { io.Folder.open_to_write never called }
+
     if or_save and ledger.should_save(attempt, message.sender) { return Counting.save_first }
     if ledger.receive(attempt, message.sender, intent) != next { return :not_next }
     if intent is :peek {
+      proof peeking_costs_the_same(old ledger, attempt, message.sender)
       @write(ledger)  // Unlike `count`, this leaves a signal free to end the peek.
       return :peeked
     }

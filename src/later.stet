@@ -45,6 +45,7 @@ spec fn has_carried_on(later: [Point], earlier: [Point], solvers: Int) -> Bool {
       every peer in 0..solvers {
         earlier[now].sent[peer] <= later[at].sent[peer]
           and earlier[now].received[peer] <= later[at].received[peer]
+          and earlier[now].taken_from(peer) <= later[at].taken_from(peer)
       }
     }
 }

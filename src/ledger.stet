@@ -66,6 +66,10 @@ pub type Ledger {
   }
 
   claim every timeline in @timelines { has_end_counted(timeline) }
+  claim every timeline in @timelines {
+    every point in timeline { has_peeks_counted(point) }
+  }
+
   claim every solver, timeline in @timelines {
     has_attempts_recorded(timeline[timeline.size - 1], @solvers[solver].attempts)
   }
@@ -162,6 +166,10 @@ spec fn has_end_counted(timeline: [Point]) -> Bool {
 
 spec fn is_below(counts: [Size], limits: [Size]) -> Bool {
   counts.size == limits.size and every peer in 0..counts.size { counts[peer] < limits[peer] }
+}
+
+spec fn has_peeks_counted(point: Point) -> Bool {
+  every sender in point.peeked { sender < point.received.size and point.received[sender] > 0 }
 }
 
 // Nothing was sent before the first attempt, and a running solver's is the last in the record.
@@ -368,6 +376,15 @@ spec fn Ledger.has_same_messages(self, was: Ledger) -> Bool {
   every message: Message { @stands(message) == was.stands(message) }
 }
 
+// The message stands, and its receiver hasn't used it up.
+spec fn Ledger.is_waiting(self, message: Message) -> Bool {
+  @stands(message) and @position(message.receiver).taken_from(message.sender) < message.number
+}
+
+pub spec fn Ledger.has_same_owed(self, was: Ledger) -> Bool {
+  every message: Message { @is_waiting(message) == was.is_waiting(message) }
+}
+
 // What the receiver would get if it asked now, or none if it would have to wait.
 pub fn Ledger.next_delivery(self, sender: Size, receiver: Size) -> Delivery? {
   number = @position(receiver).taken_from(sender) + 1
@@ -410,14 +427,29 @@ pub fn Ledger.receive(
     @position(attempt.solver).received[sender] == @position(sender).messages_to(attempt.solver) + 1
   }
 
-  // The count for this sender is all that changes.
+  // A message is used up just if it's delivered without a peek.
+  claim if succeeds and is_owed {
+    @position(attempt.solver).taken_from(sender) == if intent is :peek { had } else { had + 1 }
+  }
+
+  // A peek changes nothing that's owed, and the next receive gets the same delivery.
+  claim if intent is :peek { @has_same_owed(old self) }
+  claim if succeeds and intent is :peek { @next_delivery(sender, attempt.solver) == result }
+
+  // The counts for this sender are all that change.
   spec was = (old self).position(attempt.solver)
   claim identical(@solvers, old @solvers) and @has_moved_only(old self, attempt.solver)
   claim @past(attempt.solver) == (old self).past(attempt.solver)
-  claim @position(attempt.solver) == Point { ..was, received: @position(attempt.solver).received }
+  claim @position(attempt.solver) == Point {
+    ..was,
+    received: @position(attempt.solver).received,
+    peeked: @position(attempt.solver).peeked,
+  }
+
   claim every other in 0..@solvers.size {
     if other != sender {
       @position(attempt.solver).received[other] == was.received[other]
+        and @position(attempt.solver).taken_from(other) == was.taken_from(other)
     }
   }
 
@@ -509,6 +541,7 @@ pub fn Ledger.finish(edit self, attempt: Attempt) {
   claim identical(@solvers, old @solvers) and @has_moved_only(old self, attempt.solver)
   claim @past(attempt.solver) == (old self).past(attempt.solver)
   claim @position(attempt.solver).received == (old self).position(attempt.solver).received
+  claim @position(attempt.solver).peeked == (old self).position(attempt.solver).peeked
 
   if not @is_current(attempt) { fail AttemptIsOver {} }
   position = @position(attempt.solver)

@@ -144,6 +144,8 @@ test "a saved ledger is refused if its checkpoints, attempts or ends don't add u
     (`"attempts":[[0,0,0]]`, `"attempts":[[0,0,0],[0,2,0]]`),
     (`"sent":[1,1,1]`, `"sent":[1,0,1]`),
     (`{"checkpoint":1}`, `"beginning"`),
+    (`"peeked":[]`, `"peeked":[1]`),
+    (`"peeked":[]`, `"peeked":[3]`),
     (`"asked":[]`, `"asked":[{"solver":0,"number":2}]`),
   )
 

@@ -35,11 +35,11 @@ spec fn Ledger.is_costlier(self, was: Ledger) -> Bool {
   }
 }
 
-fn Ledger.after_receive(self, attempt: Attempt, sender: Size) -> Ledger {
+fn Ledger.after_receive(self, attempt: Attempt, sender: Size, intent: Intent = :consume) -> Ledger {
   require attempt.solver < @solvers.size, sender < @solvers.size
 
   var after = copy self
-  _ = after.receive(attempt, sender)
+  _ = after.receive(attempt, sender, intent)
   after
 }
 
@@ -66,6 +66,41 @@ pub fn Ledger.would_spoil(self, attempt: Attempt, sender: Size) -> Bool {
 
   proof same_cost_spoils_nothing(self, after)
   false
+}
+
+// An offer to save needn't say whether it comes with a peek, since the right answer is the same.
+pub proof fn peeking_costs_the_same(was: Ledger, attempt: Attempt, sender: Size) {
+  require attempt.solver < was.solvers.size, sender < was.solvers.size, was.is_current(attempt)
+
+  spec taken = was.after_receive(attempt, sender, :consume)
+  spec peeked = was.after_receive(attempt, sender, :peek)
+  claim peeked.is_costlier(was) == taken.is_costlier(was)
+  claim peeked.spoils_nothing(was) == taken.spoils_nothing(was)
+
+  same_counts_cost_alike(was, taken, peeked)
+}
+
+// Which lines fit doesn't depend on whether a message that was seen was also used up.
+proof fn same_counts_cost_alike(was: Ledger, taken: Ledger, peeked: Ledger) {
+  require taken.timelines.size == peeked.timelines.size
+  require every solver, timeline in taken.timelines {
+    peeked.timelines[solver].size == timeline.size and every at, point in timeline {
+      other = peeked.timelines[solver][at]
+      other.mark == point.mark and other.sent == point.sent and other.received == point.received
+    }
+  }
+
+  claim peeked.is_costlier(was) == taken.is_costlier(was)
+  claim peeked.spoils_nothing(was) == taken.spoils_nothing(was)
+
+  prove every points: Line {
+    line.fits(peeked.timelines, points) == line.fits(taken.timelines, points)
+  }
+
+  prove every points: Line, crashed: List<Size> {
+    is_restart_line(peeked.timelines, points, crashed)
+      == is_restart_line(taken.timelines, points, crashed)
+  }
 }
 
 proof fn same_cost_spoils_nothing(was: Ledger, now: Ledger) {
