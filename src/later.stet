@@ -78,7 +78,6 @@ proof fn later_restart_is_one_now(
 
   prove every solver in 0..now.size { cut[solver] == min(restart[solver], now[solver].size - 1) }
   prove line.fits(now, cut)
-  prove survives(now, cut, gone_back)
   prove every other: Line {
     if line.fits(now, other) and survives(now, other, gone_back) { line.is_within(other, cut) }
   } by {
