@@ -21,8 +21,8 @@
 - `init` needs a new or empty folder, and fixes the group's solvers for good. It refuses a group that has lost its ledger, since the next sweep would remove its checkpoints. A name is 1 to 100 ASCII letters, digits, `-` or `_`, so that two fit in a file's name.
 - Anything in the group's checkpoints/, messages/, checksums/, printing/ or attempts/ that isn't needed is removed at each start, save, finish and recovery. That includes the last checkpoint of a solver that has finished for good, so a solver syncs its results elsewhere before it exits. An abandoned attempt keeps its folder, and so its copy of the checkpoint, until it has stopped.
 - A solver that has finished still goes back if it used an abandoned message, and so does any solver that `receive` told of its end, with or without `--peek`.
-- A solver is stopped by SIGTERM, and SIGKILL 5 s later. Whatever it leaves running when it exits is killed, and a line on standard error says so. That's the job of its parent process, `stet-exec`. If that is killed, the solver's children outlive it, and may run beside the next attempt.
-- A solver that exits while a receive of its own is still printing has lost that message, unless that's a peek. So has one whose receive is killed just after its last byte, since that looks the same. The supervisor notices a loss within half a second, if no command does first.
+- A solver is stopped by SIGTERM, and SIGKILL 5 s later. Whatever it leaves running when it exits, however it exits, is part of the attempt, and gets 5 s to end by itself. So the finish or the crash counts only after that. What still runs is then killed with no SIGTERM, and a line on standard error says so, at most once an hour. That's the job of its parent process, `stet-exec`. If that is killed, the solver's children outlive it, and may run beside the next attempt.
+- A solver whose receive is still printing when those 5 s are up has lost that message, unless that's a peek. So has one whose receive is killed just after its last byte, since that looks the same. The supervisor notices a loss within half a second, if no command does first.
 - A command waits as long as it takes for recovery.lock, and says so on standard error after 10 s.
 - SIGINT, SIGTERM or SIGHUP to `run` stops its solver, which counts as a crash for the others. A solver that hangs hasn't crashed.
 - A solver gets no standard input, since that couldn't be replayed. Its descriptor 3 is its lock, which it may close but mustn't unlock.

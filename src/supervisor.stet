@@ -12,6 +12,9 @@ import ./report
 // How long a solver has to clean up, between SIGTERM and SIGKILL.
 pub const grace = 5s
 
+// How long whatever a solver leaves running has to end by itself, as a writer of its output would.
+const leftovers_limit = 5s
+
 type Supervisor { group: read Group, name: Str, command: read Command, alive: io.File }
 type Outcome = finished | crashed | stopped
 
@@ -131,9 +134,10 @@ fn Supervisor.start_program(self, launch: Launch) -> exec.Child {
     output: :inherit,
     error: :inherit,
     env: environment.for_solver(@group, @name, launch),
-    // Everything that the solver starts ends with it, even if this process is killed. The tree
-    // holds the lock until then, so two attempts never share the solver's working files.
-    group: :tree(0s),
+    // The child ends only once everything that the solver started has, and if this process is
+    // killed they all go at once. The tree holds the lock until then, so two attempts never share
+    // the solver's working files.
+    group: :tree(leftovers_limit),
     extra_fds: [alive.id()],
   }
 
