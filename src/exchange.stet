@@ -103,6 +103,13 @@ pub fn Group.save(self, attempt: Attempt, source: Path) {
       saved.position(attempt.solver) == seen.position(attempt.solver)
     }
 
+    // Its checkpoint is the very next after those that had counted when it began, so it never takes
+    // the place of a later state.
+    claim before Group.write(_, saved) {
+      saved.solvers[attempt.solver].checkpoints_saved
+        == seen.solvers[attempt.solver].checkpoints_saved + 1
+    }
+
     number = ledger.save(attempt)
     if was_printing { return some(Refusal.beside_receive) }
     if ledger.position(attempt.solver) != seen.position(attempt.solver) { return some(:overtaken) }

@@ -1893,3 +1893,31 @@ test "peeks, receives and a save at the same time lose and repeat nothing" {
     for text in ["three", "exit 3"] { expect next("b", "a") == text }
   })
 }
+
+test "whichever step of a save a later one counts at, the solver resumes from the later" {
+  set_time_limit(120s)
+  with_running(["a"], solvers => {
+    for text in ["step-10", "step-20"] { write_file(text, text) }
+    slow = at_each_step(from("a", "save step-10"), _ => {
+      is_copying = not stamps_in("attempts").is_empty()
+      has_counted = start_command(from("a", "save step-20")).wait_for_exit(1s) == 0
+      if is_copying and has_counted { write_file("overtaken", "") }
+    })
+
+    if read_file("overtaken") is none { return }
+    expect slow.exit_code() == 1 and slow.stderr().starts_with("together: nothing was saved")
+    expect stamps_in("attempts") == [] and stamps_in("checksums").size == 1
+    kill_solver(solvers[0])
+    expect_restart(start_solver("a"), "checkpoint 1")
+    expect stored("attempts/a.2/checkpoint") == "step-20"
+  })
+}
+
+test "of several saves at the same time, each is refused or counts, and may be tried again" {
+  set_time_limit(120s)
+  with_running(["a"], _ => {
+    _ = simulate(only: [], () => tasks.map(["one", "two"], text => save_until_accepted("a", text)))
+    expect status().starts_with("a: in attempt 1; checkpoints kept: 2\n")
+    expect stamps_in("attempts") == [] and stamps_in("checkpoints").size == 1
+  })
+}
