@@ -1,6 +1,7 @@
 # Notes
 
 ## Open questions
+- Should a save that began before `secure`'s request answer it? It does, since `secure` was specified by when a save counts. So if a slow background save of step 10 counts first, `secure` prints `secured`, and the save of step 20 that's still under way is refused. Rule 10 thus leaves out what a solver computes during a background save. To close that, `secure` would have to wait for one more save whenever it came during one, even in the foreground.
 - Should a solver go back if a message that it only peeked at is abandoned? The ticket doesn't say. Here it does, by rule 1, since it may have acted on what it read. So a peek can cost as much in a rollback as a receive, though the message stays owed.
 
 ## Rules that must always hold
@@ -15,6 +16,7 @@
 9. If every receive in a group, peeks included, has `--or-save`, a solver's crash, alone, never sends it back past the checkpoint that it last saved or resumed from.
 10. Once `secure` has exited with 0, nothing done before its request is ever undone.
 11. A peek never uses up a message. However often it has been peeked at, in whole or in part, it's still delivered once and in order.
+12. A save that has counted is never replaced by one that began before it.
 
 ## Other rules
 - Solvers run under the supervisor, on one machine, as one user.

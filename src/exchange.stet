@@ -92,7 +92,8 @@ pub fn Group.send(self, attempt: Attempt, receiver: Size, source: Path) {
   if not is_kept { @discard(draft) }
 }
 
-// The file holds the solver's state from before this began, so it fits only the counts from then.
+// The file holds the solver's state from before this began, so it fits only the counts from then,
+// and may be older than any checkpoint since.
 pub fn Group.save(self, attempt: Attempt, source: Path) {
   seen = @read()
   was_printing = @first_unprinted(seen, attempt) is not none
@@ -113,6 +114,7 @@ pub fn Group.save(self, attempt: Attempt, source: Path) {
     number = ledger.save(attempt)
     if was_printing { return some(Refusal.beside_receive) }
     if ledger.position(attempt.solver) != seen.position(attempt.solver) { return some(:overtaken) }
+    if number != seen.solvers[attempt.solver].checkpoints_saved + 1 { return some(:superseded) }
     @store(draft, checkpoint_file(ledger, attempt.solver, number))
     @write_and_sweep(edit ledger, edit news)
     none
@@ -125,6 +127,7 @@ pub fn Group.save(self, attempt: Attempt, source: Path) {
 table Refusal    | reason: LogLine {
   beside_receive | "the save began while a receive of this solver's was still printing"
   overtaken      | "a send or a receive of this solver's counted after the save began"
+  superseded     | "another save of this solver's counted after this one began"
 }
 
 pub type Arrival = message | end_of_messages | nothing | save_first
