@@ -2,7 +2,6 @@
 
 ## Open questions
 - Should a save that began before `secure`'s request answer it? It does, since `secure` was specified by when a save counts. So if a slow background save of step 10 counts first, `secure` prints `secured`, and the save of step 20 that's still under way is refused. Rule 10 thus leaves out what a solver computes during a background save. To close that, `secure` would have to wait for one more save whenever it came during one, even in the foreground.
-- Should a solver go back if a message that it only peeked at is abandoned? The ticket doesn't say. Here it does, by rule 1, since it may have acted on what it read. So a peek can cost as much in a rollback as a receive, though the message stays owed.
 
 ## Rules that must always hold
 1. After a recovery, no solver remembers receiving, or peeking at, a message that its sender hasn't sent.
@@ -36,5 +35,5 @@
 - `secure` can't see what a solver has computed. So an attempt that it asked has lost work whenever it goes back to before the request, even if it had only just saved. It names every solver that has lost some by the time that it looks.
 - `secure` also exits with 1 for any other error, such as a full disk. Its `--wait` doesn't cut short a wait for recovery.lock.
 - `status` doesn't say that an attempt is asked to save once it has crashed, even while the recovery is still due.
-- A peek ties its solver to the message from just before it prints, so it does even if it then prints nothing.
+- A peek ties its solver to the message from just before it prints, so the solver goes back if that's abandoned, even if the peek printed nothing.
 - A message that was only peeked at isn't listed among those that a solver gets "again" after a rollback. If its receiver is done, `status` says that it was never read.
