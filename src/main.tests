@@ -1921,3 +1921,34 @@ test "of several saves at the same time, each is refused or counts, and may be t
     expect stamps_in("attempts") == [] and stamps_in("checkpoints").size == 1
   })
 }
+
+test "secure names each damaged or missing file, and secures the group once they're put back" {
+  with_running(["a", "b"], solvers => {
+    send("a", "b", "one")
+    for name in ["a", "b"] { save(name, "{name}-state") }
+    for supervisor in solvers { kill_solver(supervisor) }
+    write_file("bridge/messages/a.b.1.1", "onf")
+    remove_file("bridge/checkpoints/b.1")
+
+    outcome = run_command("secure bridge")
+    expect outcome.exit_code == 1 and outcome.stdout == ""
+    expect outcome.stderr.contains("together: \"bridge/checkpoints/b.1\": no such file or folder\n")
+    expect outcome.stderr.contains("together: \"bridge/messages/a.b.1.1\" is damaged")
+
+    write_file("bridge/messages/a.b.1.1", "one")
+    write_file("bridge/checkpoints/b.1", "b-state")
+    expect run_command("secure bridge") == secured
+    for name in ["a", "b"] { expect_restart(start_solver(name), "checkpoint 1") }
+    expect next("b", "a", 2) == "one"
+  })
+}
+
+test "a damaged checkpoint doesn't matter to secure once a later one has replaced it" {
+  with_running(["a"], _ => {
+    save("a", "early")
+    write_file("bridge/checkpoints/a.1", "other")
+    securing = start_securing()
+    save("a", "late")
+    expect outcome_of(securing) == secured
+  })
+}
