@@ -712,8 +712,9 @@ fn stamps_in(folder: Str) -> List<Text> {
   }))
 }
 
-// The files are just those that some solver's crash would lead back to, or leave owed.
-fn Rehearsal.expect_only_needed_files(self) {
+// The checkpoints that some solver's crash would lead back to, and the messages that it would leave
+// owed.
+fn Rehearsal.needed_stamps(self) -> (Set<Text>, Set<Text>) {
   var checkpoints = Set<Text>(), messages = Set<Text>()
   for kept in @model.outcomes() + [@model.most_kept([])] {
     for solver, diary in @model.diaries {
@@ -733,6 +734,11 @@ fn Rehearsal.expect_only_needed_files(self) {
     }
   }
 
+  (checkpoints, messages)
+}
+
+fn Rehearsal.expect_only_needed_files(self) {
+  (checkpoints, messages) = @needed_stamps()
   expect stamps_in("checkpoints").sorted() == checkpoints.keys().sorted()
   expect stamps_in("messages").sorted() == messages.keys().sorted()
   expect stamps_in("checksums").size == checkpoints.size + messages.size
@@ -1950,5 +1956,110 @@ test "a damaged checkpoint doesn't matter to secure once a later one has replace
     securing = start_securing()
     save("a", "late")
     expect outcome_of(securing) == secured
+  })
+}
+
+// The first `busy` solvers send, receive and save at random.
+fn Rehearsal.trade(edit self, edit rng: random.Rng, busy: Int) {
+  for _ in 0..12 {
+    (solver, peer) = (Size(rng.below(busy)), Size(rng.below(3)))
+    match rng.below(5) {
+      0..=1 => @send(solver, peer)
+      2..=3 => @receive(solver, peer)
+      else => @save(solver)
+    }
+  }
+}
+
+// Damages some of the stored files, and returns those with the stamps that they held.
+fn damage_files(edit rng: random.Rng) -> Map<Text, Text> {
+  var damaged = Map<Text, Text>()
+  for file, contents in files_of("bridge") {
+    is_stored = file.starts_with("checkpoints/") or file.starts_with("messages/")
+    if not is_stored or rng.below(4) > 0 { continue }
+    damaged[file] = contents.utf8_lossy()
+    match rng.below(3) {
+      0 => remove_file("bridge/{file}")
+      1 => write_file("bridge/{file}", "")
+      else => write_file("bridge/{file}", "other")
+    }
+  }
+
+  damaged
+}
+
+// Wind saves last, so the others may by then need older checkpoints, and messages that they took.
+test "secure names just the damaged files that the model needs, and sends nobody back" (seed: u64) {
+  set_time_limit(120s)
+  with_bridge(() => {
+    var rng = random.new(seed)
+    var group = Rehearsal { model: Model(3), supervisors: names.map(name => start_solver(name)) }
+    group.trade(edit rng, 3)
+    securing = start_securing()
+    for solver in 0..2 { group.save(solver) }
+    group.trade(edit rng, 2)
+
+    var damaged = damage_files(edit rng)
+    save("wind", "0")
+    group.model.diaries[2].push(:saved(0))
+    (checkpoints, messages) = group.needed_stamps()
+    damaged.retain((_, stamp) => checkpoints.has(stamp) or messages.has(stamp))
+
+    outcome = outcome_of(securing)
+    named = outcome.stderr.lines().map(text => copy (text.split('"').get(1) else text))
+    expect named.sorted() == damaged.map((file, _) => "bridge/{file}").sorted()
+    expect (outcome.exit_code, outcome.stdout[..])
+      == if damaged.is_empty() { (0, "secured\n") } else { (1, "") }
+    expect names.all(name => status().contains("{name}: in attempt 1;"))
+  })
+}
+
+test "secure asks of a file from before checksums only that it's there" {
+  with_machine(() => {
+    write_old_group()
+    file = each("bridge/checkpoints/a.1", "bridge/messages/a.a.1.1")
+    write_file(file, "other")
+    expect run_command("secure bridge") == secured
+    remove_file(file)
+    expect_refusal("secure bridge", 1, "{file}\": no such file")
+  })
+}
+
+test "files that stop being needed at any step of secure raise no false alarm" {
+  set_time_limit(120s)
+  with_message_waiting("idle", deck => {
+    kill_solver(deck)
+    expect run_command("recover bridge").exit_code == 0
+    securing = at_each_step("secure bridge --wait 0s", most: 180, _ => {
+      _ = start_command("run bridge deck -- idle").wait_for_exit(1s)
+      for command in ["receive deck", "save load"] {
+        _ = start_command(from("deck", command, 2)).wait_for_exit(1s)
+      }
+    })
+
+    expect outcome_of(securing) == secured or outcome_of(securing) == at_risk("deck")
+  })
+}
+
+test "a slow check holds up no solver, outlasts --wait, and goes by what's needed at its end" {
+  with_running(["a", "b"], _ => {
+    send("a", "b", "slow")
+    securing = start_securing("--wait 5s")
+    save("a", "early")
+    write_file("bridge/checkpoints/a.1", "other")
+    set_disk_fault(:stalled("bridge/messages/a.b.1.1"))
+    save("b", "state")
+    expect securing.wait_for_exit(10s) is none
+
+    send("b", "a", "one")
+    expect next("a", "b") == "one"
+    for name in ["b", "a"] { save(name, "late") }
+    is_sound = each(true, false)
+    if not is_sound { write_file("bridge/checkpoints/a.2", "other") }
+    set_disk_fault(:ok)
+
+    stderr = "together: \"bridge/checkpoints/a.2\" is damaged: it doesn't match its checksum\n"
+    expect outcome_of(securing)
+      == if is_sound { secured } else { CommandResult { exit_code: 1, stderr } }
   })
 }
