@@ -34,6 +34,7 @@
 - A receive with `--or-save` that has reason to exit with 6 does so even if its next message is missing or damaged. The error comes when it asks again.
 - `secure` can't see what a solver has computed. So an attempt that it asked has lost work whenever it goes back to before the request, even if it had only just saved. It names every solver that has lost some by the time that it looks.
 - `secure` also exits with 1 for any other error, such as a full disk. Its `--wait` doesn't cut short a wait for recovery.lock.
+- `secure` checks the files only once the work is safe, so one that exits with 3 or reports a loss says nothing of damage. It checks those that are needed then, and next those that were stored meanwhile. Any that are stored during that second check go unchecked, since a busy group would never let it end. A file that can't be read counts as damaged.
 - `status` doesn't say that an attempt is asked to save once it has crashed, even while the recovery is still due.
 - A peek ties its solver to the message from just before it prints, so the solver goes back if that's abandoned, even if the peek printed nothing.
 - A message that was only peeked at isn't listed among those that a solver gets "again" after a rollback. If its receiver is done, `status` says that it was never read.

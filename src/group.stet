@@ -188,6 +188,9 @@ fn Group.recover_or_work<T: Owned, E>(
   claim never uses Log except [io.File.lock, io.Folder.lock]
   claim never uses Stdout
 
+  // So would the check of a large file.
+  claim never uses Group.open_checked
+
   lock = @folder.open_to_write(recovery_lock, create: false)
   lock.lock()
   var ledger = @read()

@@ -6,7 +6,7 @@ import settings
 import sockets
 import system { unquoted_line }
 import ./environment
-import ./group { Group }
+import ./group { CannotRestart, Group }
 import ./ledger { AttemptIsOver, Intent, Name }
 import ./report
 import ./supervisor
@@ -135,6 +135,10 @@ fn main() -> u8 {
     match e {
       AttemptIsOver(_) => io.report(attempt_is_over, "together: this attempt is over")
       settings.Invalid(invalid) => io.report(2, "together: {invalid}")
+      CannotRestart(unsound) => {
+        for problem in unsound.problems { Log.line("together: {unquoted_line(problem)}") }
+        1
+      }
       else => io.report(1, "together: {e}")
     }
   }

@@ -1,13 +1,21 @@
 // The operator's request to get the group's work saved.
 part of group
 
+// Files that a recovery could need are missing or damaged. Each problem names its file.
+pub data CannotRestart { problems: List<Text> }
+
 // Asks every running attempt to save, and waits until the work from before that is safe or lost, or
-// `limit` has passed. It holds no lock while it waits.
+// `limit` has passed. It holds no lock while it waits. If the work is safe, it checks the files,
+// however long that takes, and may fail with CannotRestart.
 pub fn Group.secure(self, limit: Duration) -> Verdict {
   // The group is called secured only if a ledger says so, and the ledger is then written again.
   claim if succeeds and result is :secured { last Ledger.verdict returned :secured }
   claim if succeeds {
     after Ledger.verdict returned :secured { Group.write returned _ }
+  }
+
+  claim if succeeds {
+    after Group.check_new_files returned _ { Group.write returned _ }
   }
 
   began = Clock.monotonic()
@@ -21,8 +29,50 @@ pub fn Group.secure(self, limit: Duration) -> Verdict {
   left = limit - (Clock.monotonic() - began)
   seen = @wait_until(left, ledger => ledger.verdict(goals) is not :at_risk(_)) else @read()
   verdict = seen.verdict(goals)
+  if verdict is not :secured { return verdict }
 
-  // What was read may not be on the disk yet, and this writes it there.
-  if verdict is :secured { @recover([]) }
+  // A slow check gives the solvers time to store more files, so a second one takes those. To go on
+  // until there were none could take forever.
+  var findings = Findings()
+  @check_new_files(seen, edit findings)
+  @check_new_files(@read(), edit findings)
+
+  // What was read may not be on the disk yet, and this writes it there. So no power cut brings back
+  // the need for a file that this ledger can do without.
+  written = @take_turn((edit ledger, edit news) => {
+    @write_and_sweep(edit ledger, edit news)
+    copy ledger
+  })
+
+  problems = needed_files(written).filter_map((file, _) => copy try findings.get(file))
+  if not problems.is_empty() { fail CannotRestart { problems } }
   verdict
+}
+
+// For each file that has been checked, what's wrong with it.
+type Findings = Map<Text, Text?>
+
+fn Group.check_new_files(self, ledger: Ledger, edit findings: Findings) {
+  for file, has_checksum in needed_files(ledger) {
+    if findings.has(file) { continue }
+    findings[file] = none
+    _ = @open_checked(file, has_checksum) catch e { findings[file] = "{e}" }
+  }
+}
+
+// The checkpoints and messages that the ledger keeps, and whether each has a checksum.
+fn needed_files(ledger: Ledger) -> Map<Text, Bool> {
+  var files = Map<Text, Bool>()
+  for solver in 0..ledger.solvers.size {
+    for number in ledger.checkpoints(solver) {
+      files[checkpoint_file(ledger, solver, number)] =
+        ledger.checkpoint_has_checksum(solver, number)
+    }
+  }
+
+  for message in ledger.needed_messages() {
+    files[message_file(ledger, message)] = ledger.message_has_checksum(message)
+  }
+
+  files
 }
