@@ -153,6 +153,38 @@ expect_text out 'deck: in attempt 1'
 kill $!
 expect_exit 143 wait $!
 
+# A supervisor that fails stops its solver gently. A save then counts in the solver's own group, and
+# an exit with 0 isn't a finish.
+together init this deck
+together init that deck
+cp -r that untouched
+ln -s this link
+together run link deck -- sh -c '
+  trap "together save expected; exit 0" TERM
+  : > this_started
+  sleep 60 & wait' 2> log &
+wait_for_file this_started
+ln -sfn that link
+expect_exit 1 wait $!
+expect_text log 'was removed or replaced'
+expect_exit 0 together status this
+expect_text out 'deck: in attempt 1; checkpoints kept: 1'
+diff -r that untouched
+
+# One that carries on has its 5 s, and is then killed.
+together init garbled deck
+together run garbled deck -- sh -c '
+  trap "echo TERM >> noted" TERM
+  : > garbled_started
+  for _ in $(seq 600); do sleep 0.1; done' 2> log &
+wait_for_file garbled_started
+began=$(date +%s)
+echo '[' > garbled/ledger.json
+expect_exit 1 wait $!
+took=$(($(date +%s) - began))
+expect_text log 'ledger.json" is damaged'
+[ "$(cat noted)" = TERM ] && [ $took -ge 5 ] && [ $took -le 15 ] || { echo "it took $took s"; exit 1; }
+
 # A recovery whose report nobody is reading, as under a pager, holds nobody else up.
 together init paged deck cable
 together run paged deck -- sh -c ': > paged_started; sleep 60' 2> log &
