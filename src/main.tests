@@ -2063,3 +2063,53 @@ test "a slow check holds up no solver, outlasts --wait, and goes by what's neede
       == if is_sound { secured } else { CommandResult { exit_code: 1, stderr } }
   })
 }
+
+type Mishap =
+  | ledger_damaged
+  | ledger_removed
+  | ledger_denied
+  | ledger_of_smaller_group
+  | alive_lock_removed
+  | recovery_lock_removed
+  | group_moved
+
+fn Mishap.happen(self) {
+  match self {
+    :ledger_damaged => write_file("bridge/ledger.json", "[")
+    :ledger_removed => remove_file("bridge/ledger.json")
+    :ledger_denied => main_host().edit_disk(disk => disk.denied.push("bridge/ledger.json"))
+    :ledger_of_smaller_group => {
+      expect run_command("init small deck") == CommandResult {}
+      write_file("bridge/ledger.json", read_file("small/ledger.json") else panic("it was made"))
+    }
+    :alive_lock_removed => remove_file("bridge/alive/wind")
+    :recovery_lock_removed => remove_file("bridge/recovery.lock")
+    :group_moved => move_folder("bridge", "moved")
+  }
+}
+
+fn expect_sigterm() { expect becomes_true(1s, () => Exec.signals == [:term]) }
+
+test "whatever error stops a run, its solver first gets SIGTERM and 5 s" {
+  with_bridge(() => {
+    wind = start_solver("wind", "stubborn")
+    each(Mishap.all).happen()
+    expect_sigterm()
+    expect wind.wait_for_exit(4800ms) is none and Exec.signals == [:term]
+    expect wind.wait_for_exit(1s) == 1
+    expect wind.stderr().lines().last() is some(error) and error.contains("bridge")
+  })
+}
+
+test "a signal reaches a solver even while its run is waiting for the recovery lock" {
+  with_bridge(() => {
+    (deck, cable) = (start_solver("deck"), start_solver("cable", "stubborn"))
+    holding_recovery_lock(() => {
+      kill_solver(deck)
+      wait(1s)
+      cable.signal(:term)
+      expect_sigterm()
+      expect cable.wait_for_exit(1m) == 143
+    })
+  })
+}

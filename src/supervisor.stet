@@ -81,6 +81,13 @@ fn Supervisor.watch(self, child: exec.Child, attempt: Attempt) -> exec.StopResul
 
 // Returns how the solver's program ended, or none if it was stopped.
 fn Supervisor.run_program(self, launch: Launch) -> exec.StopResult? {
+  // Dropping a child kills it. So however this ends, the program has ended by itself, or has had
+  // SIGTERM and its time.
+  claim after Supervisor.start_program returned _ {
+    exec.wait_for_end returned :exited(_) | :killed(_) | :gone
+      or exec.stop(sign: :term, grace: 5s) returned _
+  }
+
   attempt = launch.attempt
   _folder = @group.unless_over(attempt, () => @group.hold_folder(attempt))
   child = @group.unless_over(attempt, () => @start_program(launch))

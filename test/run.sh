@@ -199,7 +199,22 @@ timeout 100 together recover paged 2> pager 4<&- &
 expect_exit 0 timeout 60 sh -c 'while cmp -s paged/ledger.json crashed.json; do sleep 0.1; done'
 expect_exit 0 timeout 20 together run paged cable -- true
 kill $!
+
+# Nor does a full pipe keep a signal from a solver.
+together init muted deck
+mkfifo muffler
+exec 4<> muffler
+together run muted deck -- sh -c '
+  trap ": > muted_told; exit 1" TERM
+  : > muted_started
+  sleep 60 & wait' 2> muffler 4<&- &
+wait_for_file muted_started
+read -r _ <&4
+dd if=/dev/zero of=muffler bs=1 oflag=nonblock 2> log || true
+kill $!
+wait_for_file muted_told
 exec 4<&-
+expect_exit 143 wait $!
 
 together init typo deck
 expect_exit 1 together run typo deck -- ./missing
