@@ -16,6 +16,7 @@
 10. Once `secure` has exited with 0, nothing done before its request is ever undone.
 11. A peek never uses up a message. However often it has been peeked at, in whole or in part, it's still delivered once and in order.
 12. A save that has counted is never replaced by one that began before it.
+13. Unless `run` itself is killed, it never kills its solver without SIGTERM and 5 s first.
 
 ## Other rules
 - Solvers run under the supervisor, on one machine, as one user.
@@ -25,10 +26,10 @@
 - A solver is stopped by SIGTERM, and SIGKILL 5 s later. Whatever it leaves running when it exits, however it exits, is part of the attempt, and gets 5 s to end by itself. So the finish or the crash counts only after that. What still runs is then killed with no SIGTERM, and a line on standard error says so, at most once an hour. That's the job of its parent process, `stet-exec`. If that is killed, the solver's children outlive it, and may run beside the next attempt.
 - A solver whose receive is still printing when those 5 s are up has lost that message, unless that's a peek. So has one whose receive is killed just after its last byte, since that looks the same. The supervisor notices a loss within half a second, if no command does first.
 - A command waits as long as it takes for recovery.lock, and says so on standard error after 10 s.
-- SIGINT, SIGTERM or SIGHUP to `run` stops its solver, which counts as a crash for the others. A solver that hangs hasn't crashed.
+- SIGINT, SIGTERM or SIGHUP to `run` stops its solver, which counts as a crash for the others. A second SIGINT kills `run` itself, and the solver with it. So does the first signal, after 10 s, if `run` is stuck on a print that nobody reads. A solver that hangs hasn't crashed.
 - A solver gets no standard input, since that couldn't be replayed. Its descriptor 3 is its lock, which it may close but mustn't unlock.
 - `send` and `save` take only a regular file, because a pipe looks complete even if its writer died.
-- If a group's folder is removed, moved or replaced, or the link that `run` was given comes to lead elsewhere, that `run` and its solver's commands stop with an error. They leave the group that's now there alone.
+- If a group's folder is removed, moved or replaced, its `run`s and their solvers' commands stop with an error, so a save on SIGTERM fails too. If only the link that `run` was given comes to lead elsewhere, that `run` stops with an error, but its solver's commands still reach their own group. Either way they leave the group that's now there alone.
 - A checkpoint, message or ledger that's missing or damaged is an error, and is never skipped. No spare checkpoint is kept.
 - A file whose entry in checksums/ is lost counts as damaged. One that's damaged after it was checked, while it's being handed over, is still an error, but by then the receive has counted or the attempt has begun.
 - A receive with `--or-save` that has reason to exit with 6 does so even if its next message is missing or damaged. The error comes when it asks again.

@@ -234,7 +234,6 @@ fn Group.open_checkpoint(self, ledger: Ledger, solver: Size) -> Checked? {
     }
 
     // Only this solver's own supervisor starts or finishes it, and that has seen it waiting.
-    :unsaved | :end =>
-      fail error.other("{@folder.name_of(ledger_file)} was changed by something else")
+    :unsaved | :end => fail @foreign_ledger()
   }
 }

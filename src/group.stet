@@ -74,6 +74,10 @@ fn missing(top: Path) -> error.Error {
   error.other("{top.display()} has no group: make one with `together init`")
 }
 
+pub fn Group.foreign_ledger(self) -> error.Error {
+  error.other("{@folder.name_of(ledger_file)} was changed by something else")
+}
+
 pub fn Group.id(self) -> Text { id_of(@anchor.stat()) }
 fn id_of(stat: system.Stat) -> Text { "{stat.device}:{stat.inode}" }
 

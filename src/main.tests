@@ -2088,14 +2088,17 @@ fn Mishap.happen(self) {
   }
 }
 
-fn expect_sigterm() { expect becomes_true(1s, () => Exec.signals == [:term]) }
+// SIGCONT follows, in case the solver is suspended.
+fn has_had_only_sigterm() -> Bool { Exec.signals == [:term, :cont] }
 
 test "whatever error stops a run, its solver first gets SIGTERM and 5 s" {
   with_bridge(() => {
     wind = start_solver("wind", "stubborn")
     each(Mishap.all).happen()
-    expect_sigterm()
-    expect wind.wait_for_exit(4800ms) is none and Exec.signals == [:term]
+    for time in [600ms, 4390ms] {
+      expect wind.wait_for_exit(time) is none and has_had_only_sigterm()
+    }
+
     expect wind.wait_for_exit(1s) == 1
     expect wind.stderr().lines().last() is some(error) and error.contains("bridge")
   })
@@ -2108,7 +2111,7 @@ test "a signal reaches a solver even while its run is waiting for the recovery l
       kill_solver(deck)
       wait(1s)
       cable.signal(:term)
-      expect_sigterm()
+      expect becomes_true(1s, has_had_only_sigterm)
       expect cable.wait_for_exit(1m) == 143
     })
   })

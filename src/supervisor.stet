@@ -60,23 +60,23 @@ fn Supervisor.needs_attempt(self, solver: Size) -> Bool {
   false
 }
 
-// Returns how the solver's program ended, or none if it has to be stopped.
-fn Supervisor.watch(self, child: exec.Child, attempt: Attempt) -> exec.StopResult? {
-  (failure, ending) = tasks.race(
-    () => {
-      _ = @group.wait_until(forever, ledger => not ledger.is_current(attempt)) catch e {
-        return if tasks.is_canceled() { none } else { some(error.other("{e}")) }
-      }
+// Returns once the attempt is over, or this task is canceled.
+fn Supervisor.watch(self, attempt: Attempt) {
+  seen = @group.wait_until(forever, ledger => {
+    ledger.find(@name) != attempt.solver or not ledger.is_current(attempt)
+  }) else return
 
-      none
-    },
-    () => exec.wait_for_end(child),
-  )
+  if seen.find(@name) != attempt.solver { fail @group.foreign_ledger() }
+}
 
-  if failure is some(reason) { fail reason }
+// Returns how the solver's program ended. If this task is canceled, it stops it, and returns none.
+fn Supervisor.wait_or_stop(self, child: exec.Child) -> exec.StopResult? {
+  ending = exec.wait_for_end(child)
+  if ending is not :timed_out { return ending }
 
-  // A program that was signaled along with this one may exit with 0 before its work is done.
-  if ending is :timed_out or tasks.is_canceled() { none } else { ending }
+  // The last of these starts first, so the signal goes out even if the print then blocks.
+  _ = tasks.all(() => @say("is being stopped"), () => exec.stop(child, :term, grace))
+  none
 }
 
 // Returns how the solver's program ended, or none if it was stopped.
@@ -93,13 +93,22 @@ fn Supervisor.run_program(self, launch: Launch) -> exec.StopResult? {
   child = @group.unless_over(attempt, () => @start_program(launch))
   @say("starts attempt {attempt.number} from {report.place(launch.from)}")
 
-  ending = @watch(child, attempt)
-  if ending is none {
-    @say("is being stopped")
-    _ = exec.stop(child, :term, grace)
-  }
+  // The stop is inside the race, since the watch may be in a recovery that can't be cut short.
+  (ending, failure) = tasks.race(
+    () => @wait_or_stop(child),
+    () => {
+      @watch(attempt) catch e {
+        return if tasks.is_canceled() { none } else { some(error.other("{e}")) }
+      }
 
-  ending
+      none
+    },
+  )
+
+  if failure is some(reason) { fail reason }
+
+  // A program that was signaled along with this one may exit with 0 before its work is done.
+  if tasks.is_canceled() { none } else { ending }
 }
 
 fn Supervisor.run_attempt(self, launch: Launch) -> Outcome {
