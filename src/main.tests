@@ -2116,3 +2116,62 @@ test "a signal reaches a solver even while its run is waiting for the recovery l
     })
   })
 }
+
+fn notices_of_waiting(supervisor: HostProcess) -> Int {
+  supervisor.stderr().count("is waiting for room")
+}
+
+// Deck, which has no restarts, exits with 0 on a full disk. Cable has saved deck's message, and
+// deck has used one of wind's if `uses_wind` is true.
+fn with_finish_waiting(uses_wind: Bool, scene: fn(HostProcess, HostProcess)) {
+  with_bridge(() => {
+    (_, wind) = (start_solver("cable"), start_solver("wind"))
+    deck = start_command("run bridge deck --restarts 0 -- brief")
+    wait(1s)
+    if uses_wind {
+      send("wind", "deck", "gust")
+      expect next("deck", "wind") == "gust"
+    }
+
+    send("deck", "cable", "one")
+    expect next("cable", "deck") == "one"
+    save("cable", "state")
+    set_disk_fault(:full)
+    expect deck.wait_for_exit(30s) is none and notices_of_waiting(deck) == 1
+    expect names.all(name => status().contains("{name}: in attempt 1;"))
+    expect not status().contains("a recovery is due")
+    scene(deck, wind)
+  })
+}
+
+test "a finish waits for room on the disk, and nobody goes back" {
+  with_finish_waiting(false, (deck, _) => {
+    set_disk_fault(:ok)
+    expect deck.wait_for_exit(1s) == 0 and notices_of_waiting(deck) == 1
+    expect status().starts_with("deck: finished;")
+    expect status().contains("\ncable: in attempt 1; checkpoints kept: 1\n")
+  })
+}
+
+test "a finish that's waiting for room is sent back by another's crash" {
+  with_finish_waiting(true, (deck, wind) => {
+    kill_solver(wind)
+    expect deck.wait_for_exit(5s) is none
+    set_disk_fault(:ok)
+    expect_restart(deck, "the beginning")
+    expect notices_of_waiting(deck) == 1 and not deck.stderr().contains("has finished")
+  })
+}
+
+test "a finish that's waiting for room ends with a signal, or with an error that isn't about room" {
+  with_finish_waiting(false, (deck, _) => {
+    if each(true, false) {
+      deck.signal(:term)
+      expect deck.wait_for_exit(100ms) == 143 and deck.stderr().ends_with("deck is being stopped\n")
+      expect status().contains("a recovery is due:\n  deck goes back to the beginning: it crashed")
+    } else {
+      Mishap.group_moved.happen()
+      expect deck.wait_for_exit(1s) == 1 and deck.stderr().contains("removed or replaced")
+    }
+  })
+}
