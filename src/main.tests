@@ -2175,3 +2175,27 @@ test "a finish that's waiting for room ends with a signal, or with an error that
     }
   })
 }
+
+const most_finish_operations = 200
+
+test "whichever step of a finish the disk fills at, the run ends well once there's room" {
+  set_time_limit(120s)
+  with_running(["brief"], solvers => {
+    wait(9s)
+    operation = each(1..=most_finish_operations)
+    (early_code, reached) = sim.pause_at_file_operation(
+      operation,
+      1m,
+      () => solvers[0].wait_for_exit(5s),
+      _ => set_disk_fault(:full, optional: true),
+    )
+
+    if operation == most_finish_operations { expect reached is none }  // So none was left out.
+    set_disk_fault(:ok)
+    expect solvers[0].wait_for_exit(1s) == 0
+    expect notices_of_waiting(solvers[0]) == if early_code is none { 1 } else { 0 }
+
+    power_loss()
+    expect status() == "brief: finished; checkpoints kept: none\n" and Exec.calls.size == 1
+  })
+}
