@@ -15,6 +15,9 @@ pub const grace = 5s
 // How long whatever a solver leaves running has to end by itself, as a writer of its output would.
 const leftovers_limit = 5s
 
+// How often a write that found no room is tried again.
+const retry_interval = 500ms
+
 type Supervisor { group: read Group, name: Str, command: read Command, alive: io.File }
 type Outcome = finished | crashed | stopped
 
@@ -38,6 +41,22 @@ pub fn run(group: Group, name: Str, command: Command, restarts: Size) {
 
 fn Supervisor.say(self, news: Str) { Log.line("together: {@name} {unquoted_line(news)}") }
 
+// Tries `work` until there's room for what it writes, or this task is canceled.
+inline fn Supervisor.when_there_is_room<E>(self, work: fn() fails E | io.Error) {
+  var has_warned = false
+  loop {
+    work() catch io.Error(problem) {
+      if problem.reason is not :full | :too_large { fail problem }
+      if not has_warned { @say("is waiting for room to finish: {problem}") }
+      has_warned = true
+      if tasks.sleep(retry_interval) is not :woke { fail problem }
+      continue
+    }
+
+    return
+  }
+}
+
 // A solver that has finished may have used others' unsaved work. So this waits until it's known
 // whether that solver has to go back.
 fn Supervisor.needs_attempt(self, solver: Size) -> Bool {
@@ -55,7 +74,7 @@ fn Supervisor.needs_attempt(self, solver: Size) -> Bool {
   if not ledger.has_finished(solver) { return true }
 
   // What was read may not be on the disk yet, and this writes it there.
-  @group.recover([])
+  @when_there_is_room(() => @group.recover([]))
   @say("is done")
   false
 }
@@ -127,7 +146,13 @@ fn Supervisor.run_to_end(self, launch: Launch) -> Outcome {
   ending = @run_program(launch) else return :stopped
   match ending {
     :exited(0) => {
-      @group.finish(attempt)
+      // This process still holds the solver's lock, so until then the attempt is running.
+      @when_there_is_room(() => @group.finish(attempt)) catch e {
+        if not tasks.is_canceled() { fail e }
+        @say("is being stopped")
+        return :stopped
+      }
+
       @say("has finished, unless another's crash sends it back")
       return :finished
     }

@@ -216,6 +216,27 @@ wait_for_file muted_told
 exec 4<&-
 expect_exit 143 wait $!
 
+# A finish waits for room. A limit on the size of files stands in for a full disk, and a pipe keeps
+# the log clear of it.
+together init cramped deck
+mkfifo news
+cat news > log &
+logger=$!
+together run cramped deck --restarts 0 -- sh -c '
+  : > cramped_started
+  until [ -e limited ]; do sleep 0.1; done' 2> news &
+wait_for_file cramped_started
+prlimit --pid $! --fsize=0:
+: > limited
+expect_exit 0 timeout 60 sh -c 'until grep -q "waiting for room" log; do sleep 0.1; done'
+sleep 1
+expect_exit 0 together status cramped
+expect_text out 'if deck crashes now'
+prlimit --pid $! --fsize=unlimited:
+expect_exit 0 wait $!
+wait $logger
+test "$(grep -c 'waiting for room' log)" = 1
+
 together init typo deck
 expect_exit 1 together run typo deck -- ./missing
 expect_text err "can't start deck: no such file or folder"
