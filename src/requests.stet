@@ -14,6 +14,7 @@ pub fn Group.secure(self, limit: Duration) -> Verdict {
     after Ledger.verdict returned :secured { Group.write returned _ }
   }
 
+  // That write follows the check of the files.
   claim if succeeds {
     after Group.check_new_files returned _ { Group.write returned _ }
   }
