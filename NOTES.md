@@ -32,7 +32,7 @@
 - A solver gets no standard input, since that couldn't be replayed. Its descriptor 3 is its lock, which it may close but mustn't unlock.
 - `send` and `save` take only a regular file, because a pipe looks complete even if its writer died.
 - If a group's folder is removed, moved or replaced, its `run`s and their solvers' commands stop with an error, so a save on SIGTERM fails too. If only the link that `run` was given comes to lead elsewhere, that `run` stops with an error, but its solver's commands still reach their own group. Either way they leave the group that's now there alone.
-- A checkpoint, message or ledger that's missing or damaged is an error, and is never skipped. No spare checkpoint is kept.
+- A checkpoint, message or ledger that's missing or damaged is an error, and is never skipped. No spare checkpoint is kept. A ledger that comes to have other solvers while a command is using it is an error too.
 - A file whose entry in checksums/ is lost counts as damaged. One that's damaged after it was checked, while it's being handed over, is still an error, but by then the receive has counted or the attempt has begun.
 - A receive with `--or-save` that has reason to exit with 6 does so even if its next message is missing or damaged. The error comes when it asks again.
 - `secure` can't see what a solver has computed. So an attempt that it asked has lost work whenever it goes back to before the request, even if it had only just saved. It names every solver that has lost some by the time that it looks.

@@ -30,7 +30,7 @@ part checksums, exchange, handover, requests, sweeping, waiting
 // Another group may come to be at the same path, and its attempts have the same numbers. So files
 // are reached through the open folder, and a group is known by its recovery lock's inode. No other
 // file can get that number while `anchor` is open.
-pub type Group { pub readonly top: Path, folder: io.Folder, anchor: io.File }
+pub type Group { pub readonly top: Path, folder: io.Folder, anchor: io.File, names: List<Name> }
 
 const ledger_file = "ledger.json"
 const recovery_lock = "recovery.lock"
@@ -38,10 +38,18 @@ const recovery_lock = "recovery.lock"
 fn alive_lock(name: Str) -> Text { "alive/{name}" }
 
 pub fn Group.open(top: Path) -> Group {
+  var group = Group.open_folder(top)
+  group.names = names_in(group.read_any())
+  group
+}
+
+fn names_in(ledger: Ledger) -> List<Name> { ledger.solvers.map(solver => solver.name) }
+
+fn Group.open_folder(top: Path) -> Group {
   {
     folder = io.Folder.open_to_edit(top)
     anchor = folder.open(recovery_lock)
-    Group { top, folder, anchor }
+    Group { top, folder, anchor, names: [] }
   } catch io.Error { reason: :missing, .. } {
     fail missing(top)
   }
@@ -52,7 +60,7 @@ pub fn Group.create(top: Path, names: [Name]) {
   file_changes.claim_folder(top, ".together", "a group of solvers")
   lock = io.open_to_write("{top}/{recovery_lock}")
   lock.lock()
-  group = Group.open(top)
+  group = Group.open_folder(top)
   if group.folder.exists(ledger_file) { fail error.other("{top.display()} already has a group") }
 
   for folder in ["alive", "attempts", "checkpoints", "checksums", "messages"] {
@@ -74,7 +82,7 @@ fn missing(top: Path) -> error.Error {
   error.other("{top.display()} has no group: make one with `together init`")
 }
 
-pub fn Group.foreign_ledger(self) -> error.Error {
+fn Group.foreign_ledger(self) -> error.Error {
   error.other("{@folder.name_of(ledger_file)} was changed by something else")
 }
 
@@ -89,8 +97,15 @@ pub fn Group.check_id(self, id: Str) {
   }
 }
 
-// The ledger is replaced in one step, so reading it takes no lock.
+// A solver goes by its place in the ledger, so one with other solvers would be misread.
 pub fn Group.read(self) -> Ledger {
+  ledger = @read_any()
+  if names_in(ledger) != @names { fail @foreign_ledger() }
+  ledger
+}
+
+// The ledger is replaced in one step, so reading it takes no lock.
+fn Group.read_any(self) -> Ledger {
   saved = @folder.read(ledger_file) catch io.Error { reason: :missing, .. } {
     @check_id(@id())
     fail missing(@top)
@@ -123,7 +138,8 @@ fn Group.write(self, ledger: Ledger) {
 }
 
 pub fn Group.find(self, name: Str) -> Size {
-  @read().find(name) else fail error.other("the group has no solver named {unquoted_line(name)}")
+  @names.find_where(own => own == name)
+    else fail error.other("the group has no solver named {unquoted_line(name)}")
 }
 
 // Shows that a solver is alive, until every copy of the lock is closed. The kernel does that

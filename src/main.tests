@@ -2199,3 +2199,13 @@ test "whichever step of a finish the disk fills at, the run ends well once there
     expect status() == "brief: finished; checkpoints kept: none\n" and Exec.calls.size == 1
   })
 }
+
+test "a smaller group's ledger is an error to a run whose solver has finished, too" {
+  with_bridge(() => {
+    (_, wind) = (start_solver("deck"), start_solver("wind", "brief"))
+    send("deck", "wind", "load")
+    expect next("wind", "deck") == "load" and wind.wait_for_exit(20s) is none
+    Mishap.ledger_of_smaller_group.happen()
+    expect wind.wait_for_exit(1s) == 1 and wind.stderr().ends_with("changed by something else\n")
+  })
+}

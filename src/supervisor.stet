@@ -79,15 +79,6 @@ fn Supervisor.needs_attempt(self, solver: Size) -> Bool {
   false
 }
 
-// Returns once the attempt is over, or this task is canceled.
-fn Supervisor.watch(self, attempt: Attempt) {
-  seen = @group.wait_until(forever, ledger => {
-    ledger.find(@name) != attempt.solver or not ledger.is_current(attempt)
-  }) else return
-
-  if seen.find(@name) != attempt.solver { fail @group.foreign_ledger() }
-}
-
 // Returns how the solver's program ended. If this task is canceled, it stops it, and returns none.
 fn Supervisor.wait_or_stop(self, child: exec.Child) -> exec.StopResult? {
   ending = exec.wait_for_end(child)
@@ -112,11 +103,11 @@ fn Supervisor.run_program(self, launch: Launch) -> exec.StopResult? {
   child = @group.unless_over(attempt, () => @start_program(launch))
   @say("starts attempt {attempt.number} from {report.place(launch.from)}")
 
-  // The stop is inside the race, since the watch may be in a recovery that can't be cut short.
+  // The stop is inside the race, since its other side may be in a recovery that can't be cut short.
   (ending, failure) = tasks.race(
     () => @wait_or_stop(child),
     () => {
-      @watch(attempt) catch e {
+      _ = @group.wait_until(forever, ledger => not ledger.is_current(attempt)) catch e {
         return if tasks.is_canceled() { none } else { some(error.other("{e}")) }
       }
 
