@@ -1,23 +1,18 @@
 # Notes
 
-## Open questions
-- Should a save that began before `secure`'s request answer it? It does, since `secure` was specified by when a save counts. So if a slow background save of step 10 counts first, `secure` prints `secured`, and the save of step 20 that's still under way is refused. Rule 10 thus leaves out what a solver computes during a background save. To close that, `secure` would have to wait for one more save whenever it came during one, even in the foreground.
-- Should a finish also wait out other errors, such as a failing or read-only disk? The ticket names only room. So those still stop `run`, and the finish becomes a crash.
-
 ## Rules that must always hold
 1. After a recovery, no solver remembers receiving, or peeking at, a message that its sender hasn't sent.
 2. Nobody rolls back further than consistency requires.
 3. A file left from an abandoned attempt is never accepted as a new message.
-4. Every message that's still owed is delivered, once and in order. A solver that's done is owed nothing.
-5. A checkpoint or a message is cleared only if no recovery can ever need it. So a message that any recovery could still deliver is never cleared.
+4. Every message that's still owed is delivered, once and in order, however often it has been peeked at. A solver that's done is owed nothing.
+5. A checkpoint or a message is cleared only if no recovery can ever need it.
 6. A kill or a power cut at any moment, even during a recovery, leaves a group that can carry on.
 7. A solver is handed exactly the bytes that were sent or saved, or an error. Only files from before the group kept checksums go unchecked.
 8. Nothing that an attempt does after losing a message ever counts.
 9. If every receive in a group, peeks included, has `--or-save`, a solver's crash, alone, never sends it back past the checkpoint that it last saved or resumed from.
-10. Once `secure` has exited with 0, nothing done before its request is ever undone.
-11. A peek never uses up a message. However often it has been peeked at, in whole or in part, it's still delivered once and in order.
-12. A save that has counted is never replaced by one that began before it.
-13. Unless `run` itself is killed, it never kills its solver without SIGTERM and 5 s first.
+10. Once `secure` has exited with 0, nothing done before its request is ever undone. A save answers the request if it counts after it, so this doesn't cover what a solver computes during a background save.
+11. A save that has counted is never replaced by one that began before it.
+12. Unless `run` itself is killed, it never kills its solver without SIGTERM and 5 s first.
 
 ## Other rules
 - Solvers run under the supervisor, on one machine, as one user.
@@ -26,7 +21,7 @@
 - A solver that has finished still goes back if it used an abandoned message, and so does any solver that `receive` told of its end, with or without `--peek`.
 - A solver is stopped by SIGTERM, and SIGKILL 5 s later. Whatever it leaves running when it exits, however it exits, is part of the attempt, and gets 5 s to end by itself. So the finish or the crash counts only after that. What still runs is then killed with no SIGTERM, and a line on standard error says so, at most once an hour. That's the job of its parent process, `stet-exec`. If that is killed, the solver's children outlive it, and may run beside the next attempt.
 - A solver whose receive is still printing when those 5 s are up has lost that message, unless that's a peek. So has one whose receive is killed just after its last byte, since that looks the same. The supervisor notices a loss within half a second, if no command does first.
-- A full disk, a quota and a limit on the size of files all count as no room for a finish, which is tried again every half second. `run` waits in the same way for the last write by which it makes sure that its solver is done. Starting an attempt, or reporting a crash, doesn't wait.
+- A finish waits only for room, and is tried again every half second. A full disk, a quota and a limit on the size of files all count as no room. Any other error stops `run`, and the finish becomes a crash. `run` waits in the same way for the last write by which it makes sure that its solver is done. Starting an attempt, or reporting a crash, doesn't wait.
 - A command waits as long as it takes for recovery.lock, and says so on standard error after 10 s.
 - SIGINT, SIGTERM or SIGHUP to `run` stops its solver, which counts as a crash for the others. A second SIGINT kills `run` itself, and the solver with it. So does the first signal, after 10 s, if `run` is stuck on a print that nobody reads. A solver that hangs hasn't crashed.
 - A solver gets no standard input, since that couldn't be replayed. Its descriptor 3 is its lock, which it may close but mustn't unlock.
