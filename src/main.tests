@@ -79,9 +79,14 @@ fn start_solver(name: Str, program: Str = "idle") -> HostProcess {
   process
 }
 
-fn kill_solver(process: HostProcess) {
+fn kill_command(process: HostProcess) {
   process.signal(:kill)
   expect process.wait_for_exit(1s) is not none
+}
+
+fn expect_restart(supervisor: HostProcess, place: Str, attempt: Int = 2, limit: Duration = 1s) {
+  news = "starts attempt {attempt} from {place}\n"
+  expect becomes_true(limit, () => supervisor.stderr().ends_with(news))
 }
 
 test "a solver runs once at a time, and not again once it has finished" {
@@ -167,7 +172,7 @@ test "init refuses a group that has lost its ledger, and still has a checkpoint"
   with_bridge(() => {
     deck = start_solver("deck")
     save("deck", "loaded")
-    kill_solver(deck)
+    kill_command(deck)
     remove_file("bridge/ledger.json")
     expect_refusal("init bridge deck", 1, "has lost its ledger")
     _ = run_command("run bridge deck -- brief")
@@ -179,7 +184,7 @@ test "a solver starts again with a copy of its checkpoint" {
   with_bridge(() => {
     deck = start_solver("deck")
     for text in ["early", "late"] { save("deck", text) }
-    kill_solver(deck)
+    kill_command(deck)
     expect start_solver("deck").stderr().ends_with("deck starts attempt 2 from checkpoint 2\n")
     expect read_file("bridge/attempts/deck.2/checkpoint") == "late"
   })
@@ -190,7 +195,7 @@ test "nothing from an abandoned attempt is accepted, even if its file comes back
     deck = start_solver("deck")
     _ = start_solver("cable")
     for text in ["stale-1", "stale-2"] { send("deck", "cable", text) }
-    kill_solver(deck)
+    kill_command(deck)
     expect next("cable", "deck") == "exit 3"
 
     _ = start_solver("deck")
@@ -222,8 +227,8 @@ test "a survivor recovers, only the affected go back, and what they're owed is r
     save("cable", "loaded")
     waiting = start_command(from("cable", "receive deck"))
 
-    kill_solver(deck)
-    expect becomes_true(1s, () => cable.stderr().ends_with("attempt 2 from checkpoint 1\n"))
+    kill_command(deck)
+    expect_restart(cable, "checkpoint 1")
     expect waiting.wait_for_exit(1s) == 5
     expect read_file("bridge/attempts/cable.2/checkpoint") == "taut"
     expect next("cable", "wind", 2) == "gust" and next("cable", "deck", 2) == "exit 3"
@@ -244,8 +249,8 @@ test "a finished solver's run ends only when no crash can undo it" {
       save("deck", "loaded")
       expect cable.wait_for_exit(1s) == 0
     } else {
-      kill_solver(deck)
-      expect becomes_true(1s, () => cable.stderr().ends_with("attempt 2 from the beginning\n"))
+      kill_command(deck)
+      expect_restart(cable, "the beginning")
     }
   })
 }
@@ -254,7 +259,7 @@ test "a full disk delays a recovery, and stops no healthy solver" {
   with_bridge(() => {
     (deck, cable) = (start_solver("deck"), start_solver("cable"))
     set_disk_fault(:full)
-    kill_solver(deck)
+    kill_command(deck)
     expect cable.wait_for_exit(5s) is none and cable.stderr().count("can't recover yet") == 1
     set_disk_fault(:ok)
     expect becomes_true(1s, () => cable.stderr().contains("deck goes back"))
@@ -294,7 +299,7 @@ test "whichever of its own files a group loses, init never leads to the loss of 
     // It's left with just checkpoints, or just a message.
     (kept, lost) = each(("checkpoints", "messages"), ("messages", "checkpoints"))
     main_host().edit_disk(disk => disk.files.retain((path, _) => not path.contains(lost)))
-    work = stamps_in(kept).sorted()
+    work = contents_in(kept).sorted()
     expect not work.is_empty()
     for file in [".together", "ledger.json", "recovery.lock", "alive/deck"] {
       if each(true, false) { remove_file("bridge/{file}") }
@@ -302,7 +307,7 @@ test "whichever of its own files a group loses, init never leads to the loss of 
 
     expect run_command("init bridge deck cable wind").exit_code == 1
     _ = run_command("recover bridge")
-    expect stamps_in(kept).sorted() == work
+    expect contents_in(kept).sorted() == work
   })
 }
 
@@ -442,7 +447,7 @@ test "solvers that send, receive and save at the same time lose and repeat nothi
 // two is paused at every step, while the other runs.
 test "a recovery that overtakes a send or a save raises no false alarm" {
   with_bridge(() => {
-    kill_solver(start_solver("deck"))
+    kill_command(start_solver("deck"))
     write_file("state", "late")
     late = from("deck", each("send cable state", "save state"))
     since = checkpoint()
@@ -461,7 +466,7 @@ test "a recovery that overtakes a send or a save raises no false alarm" {
 
 test "a folder that its abandoned attempt is still filling is left quietly for the next sweep" {
   with_bridge(() => {
-    kill_solver(start_solver("deck"))
+    kill_command(start_solver("deck"))
     write_file("bridge/attempts/deck.1/scratch", "")
     recovery = simulate(only: [], () => {
       process = start_command("recover bridge")
@@ -484,15 +489,15 @@ test "a solver that's rolled back keeps its copy of the checkpoint until it has 
   with_bridge(() => {
     (deck, first_cable) = (start_solver("deck"), start_solver("cable"))
     save("cable", "taut")
-    kill_solver(first_cable)
+    kill_command(first_cable)
     cable = start_solver("cable", "stubborn")
     send("deck", "cable", "load")
     expect next("cable", "deck", 2) == "load"
 
-    kill_solver(deck)
+    kill_command(deck)
     expect becomes_true(1s, () => cable.stderr().ends_with("cable is being stopped\n"))
     expect read_file("bridge/attempts/cable.2/checkpoint") == "taut"
-    expect becomes_true(6s, () => cable.stderr().ends_with("attempt 3 from checkpoint 1\n"))
+    expect_restart(cable, "checkpoint 1", attempt: 3, limit: 6s)
     expect not is_kept("attempts/cable.2/checkpoint")
   })
 }
@@ -503,7 +508,7 @@ test "a supervisor reports a ledger that someone has swapped for an older one" {
     older = read_file("bridge/ledger.json") else panic("the group has a ledger")
     send("deck", "cable", "load")
     expect next("cable", "deck") == "load"
-    kill_solver(deck)
+    kill_command(deck)
     expect becomes_true(1s, () => cable.stderr().ends_with("cable is being stopped\n"))
 
     write_file("bridge/ledger.json", older)
@@ -533,7 +538,7 @@ test "a group that takes another's place at any step is left alone by the other'
     expect run_command("init spare deck cable wind") == CommandResult {}
     spare_deck = start_command("run spare deck -- idle")
     wait(1s)
-    kill_solver(spare_deck)
+    kill_command(spare_deck)
     write_file("spare/checkpoints/deck.1", "spare")
     spare = files_of("spare")
 
@@ -576,7 +581,7 @@ test "a receive that's waiting ends as soon as its solver is rolled back" {
     expect next("cable", "deck") == "load"
     waiting = start_command(from("cable", "receive wind"))
     expect waiting.wait_for_exit(1s) is none
-    kill_solver(deck)
+    kill_command(deck)
     expect waiting.wait_for_exit(1s) == 5
   })
 }
@@ -599,11 +604,11 @@ test "being sent back by another's crash uses up no restart, even if the solver 
 
     // The broken program fails after deck's crash, and before anyone can recover.
     holding_recovery_lock(() => {
-      kill_solver(deck)
+      kill_command(deck)
       wait(9s)
     })
 
-    expect becomes_true(1s, () => cable.stderr().ends_with("attempt 2 from the beginning\n"))
+    expect_restart(cable, "the beginning")
     expect cable.stderr().contains("cable goes back") and not cable.stderr().contains("can't")
   })
 }
@@ -706,7 +711,8 @@ fn Rehearsal.restart(edit self, crashed: [Size]) {
   @expect_only_needed_files()
 }
 
-fn stamps_in(folder: Str) -> List<Text> {
+// What each file in one of the group's folders holds.
+fn contents_in(folder: Str) -> List<Text> {
   main_host().edit_disk(disk => disk.files.filter_map((path, contents) => {
     if path.starts_with("bridge/{folder}/") { contents.utf8_lossy() } else { none }
   }))
@@ -739,9 +745,9 @@ fn Rehearsal.needed_stamps(self) -> (Set<Text>, Set<Text>) {
 
 fn Rehearsal.expect_only_needed_files(self) {
   (checkpoints, messages) = @needed_stamps()
-  expect stamps_in("checkpoints").sorted() == checkpoints.keys().sorted()
-  expect stamps_in("messages").sorted() == messages.keys().sorted()
-  expect stamps_in("checksums").size == checkpoints.size + messages.size
+  expect contents_in("checkpoints").sorted() == checkpoints.keys().sorted()
+  expect contents_in("messages").sorted() == messages.keys().sorted()
+  expect contents_in("checksums").size == checkpoints.size + messages.size
 }
 
 test "the files, deliveries and restarts agree with the model" (seed: u64) {
@@ -760,7 +766,7 @@ test "the files, deliveries and restarts agree with the model" (seed: u64) {
         }
         14..=17 => group.save(solver)
         18 => {
-          kill_solver(group.supervisors[solver])
+          kill_command(group.supervisors[solver])
           group.restart([solver])
         }
         else => {
@@ -785,7 +791,7 @@ test "a damaged checkpoint starts no attempt, until it's put back" {
     save("deck", "load-1250")
     sound = stored("checkpoints/deck.1")
     write_file("bridge/checkpoints/deck.1", sound.first_bytes(each(sound.size - 2, 0)))
-    kill_solver(deck)
+    kill_command(deck)
 
     expect_damaged("run bridge deck -- brief", "checkpoints/deck.1")
     expect Exec.calls.size == 1
@@ -844,7 +850,7 @@ test "a group from before checksums carries on, and its new files are checked" {
 
     save("a", "later", 2)
     write_file("bridge/checkpoints/a.2", "state")
-    kill_solver(a)
+    kill_command(a)
     expect_damaged("run bridge a -- idle", "checkpoints/a.2")
   })
 }
@@ -889,12 +895,12 @@ test "whatever becomes of a stored file, a solver gets the right bytes or an err
     if is_sound {
       receiving = start_command(from("deck", "receive deck"))
       expect receiving.wait_for_exit(1s) == 0 and receiving.stdout_bytes() == right
-      kill_solver(deck)
+      kill_command(deck)
       _ = start_solver("deck")
       expect read_file_bytes("bridge/attempts/deck.2/checkpoint") == right
     } else {
       expect_damaged(from("deck", "receive deck"), message)
-      kill_solver(deck)
+      kill_command(deck)
       expect_damaged("run bridge deck -- brief", checkpoint_file)
     }
   })
@@ -938,7 +944,7 @@ test "a checkpoint that's damaged at any step of a start is never handed to the 
   with_bridge(() => {
     deck = start_solver("deck")
     save("deck", "loaded")
-    kill_solver(deck)
+    kill_command(deck)
     expect run_command("recover bridge").exit_code == 0
 
     running = at_each_step_of_start("deck", () => scribble_on("bridge/checkpoints/deck.1"))
@@ -958,11 +964,11 @@ test "a checkpoint that a recovery abandons while it's being checked raises no f
     send("deck", "cable", "load")
     expect next("cable", "deck") == "load"
     save("cable", "loaded")
-    kill_solver(cable)
+    kill_command(cable)
     expect run_command("recover bridge").exit_code == 0
 
     running = at_each_step_of_start("cable", () => {
-      kill_solver(deck)
+      kill_command(deck)
       _ = start_command("recover bridge").wait_for_exit(1s)
     })
 
@@ -976,7 +982,7 @@ test "a message that a recovery abandons while it's being checked raises no fals
   with_bridge(() => {
     deck = start_solver("deck")
     send("deck", "deck", "load")
-    kill_solver(deck)
+    kill_command(deck)
     since = checkpoint()
     check_concurrent(from("deck", "receive deck"), "recover bridge", reads: ["status bridge"])
     expect not since.log_lines().any(text => text.contains("deck.deck.1.1"))
@@ -1007,7 +1013,7 @@ test "a receive that loses its message crashes its attempt, and uses one restart
       expect deck.wait_for_exit(1s) == 1 and deck.stderr().ends_with("used up its restarts\n")
       expect status().starts_with("deck: waiting at checkpoint 1;")
     } else {
-      expect becomes_true(1s, () => deck.stderr().ends_with("attempt 2 from checkpoint 1\n"))
+      expect_restart(deck, "checkpoint 1")
       for text in ["one", "two"] { expect next("deck", "deck", 2) == text }
       expect deck.wait_for_exit(1m) == 0
     }
@@ -1031,7 +1037,7 @@ fn expect_no_loss(deck: HostProcess, printed: Str) {
   if again == "exit 5" {
     // A failing disk may have ended the supervisor too.
     running = if deck.exit_code() == 1 { start_solver("deck") } else { deck }
-    expect becomes_true(1s, () => running.stderr().contains("attempt 2"))
+    expect_restart(running, "checkpoint 1")
     expect next("deck", "deck", 2) == "load"
   } else {
     expect (printed, again[..]) is ("", "load") | ("load", "exit 3")
@@ -1068,7 +1074,7 @@ test "a solver that loses a message just before it exits with 0 hasn't finished"
       wait(11s)
     })
 
-    expect becomes_true(1s, () => deck.stderr().contains("attempt 2"))
+    expect_restart(deck, "checkpoint 1")
     expect next("deck", "deck", 2) == "load" and not deck.stderr().contains("has finished")
   })
 }
@@ -1093,7 +1099,7 @@ test "a receive that's still printing spoils nothing, but its solver can't finis
     })
 
     expect deck.stderr().contains(deck_lost_one) and next("deck", "deck", 2) == "load"
-    expect stamps_in("printing").is_empty()
+    expect contents_in("printing").is_empty()
   })
 }
 
@@ -1107,7 +1113,7 @@ test "a receive that fails without counting spoils nothing" {
       expect next("cable", "deck") == "load"
     } else {
       // Deck's end takes the number of the message that wasn't counted.
-      kill_solver(deck)
+      kill_command(deck)
       expect start_solver("deck", "brief").wait_for_exit(1m) == 0
       expect next("cable", "deck") == "exit 4"
     }
@@ -1138,7 +1144,7 @@ test "whoever recovers from a lost message, only its solver uses up a restart" {
 
     expect next("cable", "deck") == "exit 5"
     expect deck.wait_for_exit(1s) == 1 and deck.stderr().contains(deck_lost_one)
-    expect becomes_true(1s, () => cable.stderr().ends_with("attempt 2 from the beginning\n"))
+    expect_restart(cable, "the beginning")
   })
 }
 
@@ -1155,7 +1161,7 @@ test "a checkpoint's counts match its state, whichever step of the save a send o
 
     wait(1s)
     expect status().starts_with("deck: in attempt 1;")
-    kill_solver(deck)
+    kill_command(deck)
     _ = start_solver("deck")
     state = stored("attempts/deck.2/checkpoint")
     expect (saving.exit_code(), state[..]) is (some(0), "before" | "after") | (some(1), "sent")
@@ -1174,7 +1180,7 @@ test "a save can't count a message that its solver is still being handed" {
       expect status().starts_with("deck: in attempt 1; checkpoints kept: 1\n")
     })
 
-    expect becomes_true(1s, () => deck.stderr().contains("attempt 2"))
+    expect_restart(deck, "checkpoint 1")
     expect next("deck", "deck", 2) == "load"
   })
 }
@@ -1204,11 +1210,11 @@ test "messages to a solver that's done count, but aren't kept" {
     (_, cable) = (start_solver("deck"), start_solver("cable", "brief"))
     send("deck", "cable", "load")
     expect cable.wait_for_exit(1m) == 0
-    expect stamps_in("messages").is_empty()
+    expect contents_in("messages").is_empty()
     expect status().contains("\ncable never read deck's message 1\n")
 
     for text in ["sway", "gust"] { send("deck", "cable", text) }
-    for folder in ["messages", "checksums", "attempts"] { expect stamps_in(folder).is_empty() }
+    for folder in ["messages", "checksums", "attempts"] { expect contents_in(folder).is_empty() }
     expect status().contains("\ncable never read deck's messages 1 to 3\n")
     expect not status().contains("is owed")
   })
@@ -1225,12 +1231,12 @@ test "a solver that has finished but may go back keeps its messages" {
     expect status().contains("\ncable is owed deck's message 1\n")
 
     if each(true, false) {
-      kill_solver(wind)
-      expect becomes_true(1s, () => cable.stderr().ends_with("attempt 2 from the beginning\n"))
+      kill_command(wind)
+      expect_restart(cable, "the beginning")
       expect next("cable", "deck", 2) == "late" and not deck.stderr().contains("attempt 2")
     } else {
       save("wind", "calm")
-      expect stamps_in("messages").is_empty()
+      expect contents_in("messages").is_empty()
       expect status().contains("\ncable never read deck's message 1\n")
     }
   })
@@ -1253,10 +1259,6 @@ fn offer(receiver: Str, sender: Str, attempt: Int = 1) -> Text {
   if outcome.exit_code == 0 { outcome.stdout } else { "{outcome.stdout}exit {outcome.exit_code}" }
 }
 
-fn expect_restart(supervisor: HostProcess, place: Str) {
-  expect becomes_true(1s, () => supervisor.stderr().ends_with("attempt 2 from {place}\n"))
-}
-
 // Solver a saves with a message that `peer` hasn't saved, and then sends `next_peer` a1.
 fn save_on_unsaved(peer: Str, next_peer: Str) {
   send(peer, "a", "{peer}1")
@@ -1274,7 +1276,7 @@ test "a receive that would spoil another's checkpoint asks for a save, which a p
     takes_advice = each(true, false)
     if takes_advice { save("b", "state") }
     expect (if takes_advice { offer("b", "a") } else { next("b", "a") }) == "a1"
-    kill_solver(solvers[0])
+    kill_command(solvers[0])
     for supervisor in [start_solver("a"), solvers[1]] {
       expect_restart(supervisor, if takes_advice { "checkpoint 1" } else { "the beginning" })
     }
@@ -1317,7 +1319,7 @@ test "a checkpoint is looked after by the solver that closes the circle, however
     save("c", "state")
     expect offer("c", "b") == "b1"
 
-    kill_solver(solvers[0])
+    kill_command(solvers[0])
     expect_restart(start_solver("a"), "checkpoint 1")
     expect_restart(solvers[1], "the beginning")
     expect_restart(solvers[2], "checkpoint 1")
@@ -1338,7 +1340,7 @@ test "seeing a sender's end can spoil a checkpoint too" {
 test "an attempt that's over is told so, and not told to save" {
   with_running(["a", "b"], solvers => {
     save_on_unsaved("b", "b")
-    kill_solver(solvers[1])
+    kill_command(solvers[1])
     expect offer("b", "a") == "exit 5"
   })
 }
@@ -1433,7 +1435,7 @@ test "a recovery that undoes only later work leaves secure waiting" {
   with_running(["a", "b"], solvers => {
     securing = start_securing()
     save("a", "state")
-    kill_solver(solvers[0])
+    kill_command(solvers[0])
     expect_restart(start_solver("a"), "checkpoint 1")
     expect asked() == ["b"] and securing.wait_for_exit(5s) is none
     save("b", "state")
@@ -1446,7 +1448,7 @@ test "secure names a solver that loses earlier work, and its next attempt isn't 
     if each(true, false) { save("b", "state") }
     securing = start_securing()
     save("a", "state")
-    kill_solver(solvers[1])
+    kill_command(solvers[1])
     expect_loss(securing, "b")
     _ = start_solver("b")
     expect asked() == []
@@ -1458,7 +1460,7 @@ test "a request outlasts its command, and each one asks afresh" {
     if each(true, false) {
       expect run_command("secure bridge --wait 0s") == at_risk("a, b")
     } else {
-      kill_solver(start_securing())
+      kill_command(start_securing())
     }
 
     lines = status().lines().map(text => copy text)
@@ -1470,7 +1472,7 @@ test "a request outlasts its command, and each one asks afresh" {
     expect run_command("secure bridge --wait 0s") == at_risk("a, b") and asked() == ["a", "b"]
 
     // An attempt that has crashed has ended, even if nobody has recovered yet.
-    holding_recovery_lock(() => for supervisor in solvers { kill_solver(supervisor) })
+    holding_recovery_lock(() => for supervisor in solvers { kill_command(supervisor) })
     expect asked() == [] and status().contains("a recovery is due")
   })
 }
@@ -1505,7 +1507,7 @@ test "a solver that has finished or stopped is at risk until the work that it us
       wait(11s)
     } else {
       save("brief", "state")
-      kill_solver(solvers[1])
+      kill_command(solvers[1])
       wait(1s)
     }
 
@@ -1515,7 +1517,7 @@ test "a solver that has finished or stopped is at risk until the work that it us
       save("a", "state")
       expect outcome_of(securing) == secured
     } else {
-      kill_solver(solvers[0])
+      kill_command(solvers[0])
       expect_loss(securing, "a, brief")
     }
   })
@@ -1548,7 +1550,7 @@ test "several requests at once are each judged by their own" {
 
     save("b", "state")
     expect outcome_of(first) == secured and second.wait_for_exit(1s) is none
-    kill_solver(solvers[0])
+    kill_command(solvers[0])
     expect_loss(second, "a")
   })
 }
@@ -1560,7 +1562,7 @@ test "a group that the program wrote before it kept requests can be secured" {
     expect run_command("secure bridge --wait 0s") == secured
     a = start_solver("a")
     securing = start_securing()
-    kill_solver(a)
+    kill_command(a)
     expect_loss(securing, "a")
   })
 }
@@ -1576,13 +1578,13 @@ test "a receive that offers to save is told to by secure, even while it waits" {
     securing = start_command("secure bridge")
     expect waiting.wait_for_exit(100ms) == 6 and waiting.stdout() + waiting.stderr() == ""
     expect plain.wait_for_exit(1s) is none and asked() == ["a", "b"]
-    kill_solver(plain)
+    kill_command(plain)
     save("b", "b-state")
     expect asked() == ["a"] and offer("a", "b") == "exit 6" and next("a", "b") == "exit 3"
     save("a", "a-state")
     expect outcome_of(securing) == secured
 
-    for supervisor in solvers { kill_solver(supervisor) }
+    for supervisor in solvers { kill_command(supervisor) }
     for name in ["a", "b"] { expect_restart(start_solver(name), "checkpoint 1") }
     expect offer("b", "a", 2) == "exit 3"
   })
@@ -1600,7 +1602,7 @@ test "being asked to save comes after an attempt's end, and before any delivery"
     }
 
     expect run_command("secure bridge --wait 0s") == at_risk("a")
-    kill_solver(solvers[0])
+    kill_command(solvers[0])
     expect offer("a", "brief") == "exit 5"
   })
 }
@@ -1703,7 +1705,7 @@ test "a message that was peeked at before a save is still owed after a crash" {
     send("a", "b", "one")
     expect peek() == "one"
     save("b", "state")
-    kill_solver(solvers[1])
+    kill_command(solvers[1])
     expect_restart(start_solver("b"), "checkpoint 1")
     expect status().starts_with("a: in attempt 1;") and peek() == "exit 5"
     for text in ["one", "exit 3"] { expect next("b", "a", 2) == text }
@@ -1742,7 +1744,7 @@ test "a peek that would spoil another's checkpoint asks for a save, which a plai
 
     // Taking it too would cost nobody any more.
     if each(true, false) { expect offer("b", "a") == "a1" }
-    kill_solver(solvers[0])
+    kill_command(solvers[0])
     for supervisor in [start_solver("a"), solvers[1]] {
       expect_restart(supervisor, if takes_advice { "checkpoint 1" } else { "the beginning" })
     }
@@ -1757,7 +1759,7 @@ test "a solver that peeked at an abandoned message goes back, and gets the new o
     if each(true, false) { save("b", "after") }
     expect status().contains("b goes back to checkpoint 1: it used a's abandoned message 1")
 
-    kill_solver(solvers[0])
+    kill_command(solvers[0])
     _ = start_solver("a")
     expect_restart(solvers[1], "checkpoint 1")
     send("a", "b", "fresh", attempt: 2)
@@ -1770,7 +1772,7 @@ test "a solver that a peek told of a sender's end goes back with that sender" {
     send("a", "brief", "one")
     expect next("brief", "a") == "one"
     expect run_command(from("b", "receive brief --peek")) == CommandResult { exit_code: 4 }
-    kill_solver(solvers[0])
+    kill_command(solvers[0])
     expect_restart(solvers[2], "the beginning")
   })
 }
@@ -1781,7 +1783,7 @@ test "a solver that finishes after a peek is done only once that message is save
     expect run_command(from("brief", "receive a --peek")).stdout == "one"
     expect solvers[1].wait_for_exit(20s) is none
     save("a", "state")
-    expect solvers[1].wait_for_exit(1s) == 0 and stamps_in("messages").is_empty()
+    expect solvers[1].wait_for_exit(1s) == 0 and contents_in("messages").is_empty()
     expect status().contains("\nbrief never read a's message 1\n")
   })
 }
@@ -1848,11 +1850,11 @@ test "whichever step of a peek its sender crashes at, nobody carries on with an 
   with_running(["a", "b"], solvers => {
     send("a", "b", "one")
     peeking = at_each_step(from("b", "receive a --peek --wait 0s"), most: 180, _ => {
-      kill_solver(solvers[0])
+      kill_command(solvers[0])
       _ = start_command("recover bridge").wait_for_exit(1s)
     })
 
-    kill_solver(solvers[0])
+    kill_command(solvers[0])
     expect (peeking.exit_code(), peeking.stdout()[..], next("b", "a")[..]) is (
       some(0),
       "one",
@@ -1869,7 +1871,7 @@ test "a save is overtaken by the first peek at a message or by its taking, and n
     if has_peeked { expect peek() == "one" }
     write_file("state", "")
     saving = at_each_step(from("b", "save state"), _ => {
-      is_copying = not stamps_in("attempts").is_empty()
+      is_copying = not contents_in("attempts").is_empty()
       has_ended = start_command(from("b", "receive a {options}")).wait_for_exit(1s) == 0
       if is_copying and has_ended { write_file("overlapped", "") }
     })
@@ -1905,15 +1907,15 @@ test "whichever step of a save a later one counts at, the solver resumes from th
   with_running(["a"], solvers => {
     for text in ["step-10", "step-20"] { write_file(text, text) }
     slow = at_each_step(from("a", "save step-10"), _ => {
-      is_copying = not stamps_in("attempts").is_empty()
+      is_copying = not contents_in("attempts").is_empty()
       has_counted = start_command(from("a", "save step-20")).wait_for_exit(1s) == 0
       if is_copying and has_counted { write_file("overtaken", "") }
     })
 
     if read_file("overtaken") is none { return }
     expect slow.exit_code() == 1 and slow.stderr().starts_with("together: nothing was saved")
-    expect stamps_in("attempts") == [] and stamps_in("checksums").size == 1
-    kill_solver(solvers[0])
+    expect contents_in("attempts") == [] and contents_in("checksums").size == 1
+    kill_command(solvers[0])
     expect_restart(start_solver("a"), "checkpoint 1")
     expect stored("attempts/a.2/checkpoint") == "step-20"
   })
@@ -1924,7 +1926,7 @@ test "of several saves at the same time, each is refused or counts, and may be t
   with_running(["a"], _ => {
     _ = simulate(only: [], () => tasks.map(["one", "two"], text => save_until_accepted("a", text)))
     expect status().starts_with("a: in attempt 1; checkpoints kept: 2\n")
-    expect stamps_in("attempts") == [] and stamps_in("checkpoints").size == 1
+    expect contents_in("attempts") == [] and contents_in("checkpoints").size == 1
   })
 }
 
@@ -1932,7 +1934,7 @@ test "secure names each damaged or missing file, and secures the group once they
   with_running(["a", "b"], solvers => {
     send("a", "b", "one")
     for name in ["a", "b"] { save(name, "{name}-state") }
-    for supervisor in solvers { kill_solver(supervisor) }
+    for supervisor in solvers { kill_command(supervisor) }
     write_file("bridge/messages/a.b.1.1", "onf")
     remove_file("bridge/checkpoints/b.1")
 
@@ -2028,7 +2030,7 @@ test "secure asks of a file from before checksums only that it's there" {
 test "files that stop being needed at any step of secure raise no false alarm" {
   set_time_limit(120s)
   with_message_waiting("idle", deck => {
-    kill_solver(deck)
+    kill_command(deck)
     expect run_command("recover bridge").exit_code == 0
     securing = at_each_step("secure bridge --wait 0s", most: 180, _ => {
       _ = start_command("run bridge deck -- idle").wait_for_exit(1s)
@@ -2108,7 +2110,7 @@ test "a signal reaches a solver even while its run is waiting for the recovery l
   with_bridge(() => {
     (deck, cable) = (start_solver("deck"), start_solver("cable", "stubborn"))
     holding_recovery_lock(() => {
-      kill_solver(deck)
+      kill_command(deck)
       wait(1s)
       cable.signal(:term)
       expect becomes_true(1s, has_had_only_sigterm)
@@ -2155,7 +2157,7 @@ test "a finish waits for room on the disk, and nobody goes back" {
 
 test "a finish that's waiting for room is sent back by another's crash" {
   with_finish_waiting(true, (deck, wind) => {
-    kill_solver(wind)
+    kill_command(wind)
     expect deck.wait_for_exit(5s) is none
     set_disk_fault(:ok)
     expect_restart(deck, "the beginning")
