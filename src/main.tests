@@ -14,16 +14,33 @@ import ./model { Model }
 
 with scenarios
 
-fn with_machine(scene: fn()) { scenarios.run(main, autostart: false, scene) }
-
-fn with_bridge(scene: fn()) {
-  with_machine(() => {
-    expect run_command("init bridge deck cable wind") == CommandResult {}
+// The solvers' programs only pass time, and a test runs their commands for them.
+fn with_machine(scene: fn()) {
+  scenarios.run(main, autostart: false, () => {
     Exec.register("idle", Script { steps: [:sleep(24h)] })
     Exec.register("brief", Script { steps: [:sleep(10s)] })
     Exec.register("broken", Script { steps: [:sleep(10s)], code: 9 })
     Exec.register("stubborn", Script { steps: [:sleep(24h)], ignores_signals: true })
     scene()
+  })
+}
+
+// Makes a group of these solvers in the folder bridge.
+fn with_group(solvers: [Str], scene: fn()) {
+  with_machine(() => {
+    expect run_command("init bridge {solvers.join(" ")}") == CommandResult {}
+    scene()
+  })
+}
+
+const names: [Str] = ["deck", "cable", "wind"]
+
+fn with_bridge(scene: fn()) { with_group(names, scene) }
+
+// Makes a group, and starts all of its solvers. Any that's called brief finishes after 10 s.
+fn with_running(solvers: [Str], scene: fn(List<HostProcess>)) {
+  with_group(solvers, () => {
+    scene(solvers.map(name => start_solver(name, if name == "brief" { "brief" } else { "idle" })))
   })
 }
 
@@ -72,7 +89,7 @@ test "of two groups made in one folder at once, one wins" {
   ]))
 }
 
-// Starts a solver whose program only passes time. The test runs its commands for it.
+// Returns the solver's `run`, once that has started an attempt.
 fn start_solver(name: Str, program: Str = "idle") -> HostProcess {
   process = start_command("run bridge {name} -- {program}")
   expect becomes_true(5s, () => process.stderr().contains("starts attempt"))
@@ -141,9 +158,18 @@ fn save(solver: Str, text: Str, attempt: Int = 1) {
 }
 
 // Returns the next message, or the exit code if there's none.
-fn next(receiver: Str, sender: Str, attempt: Int = 1) -> Text {
-  outcome = run_command(from(receiver, "receive {sender} --wait 0s", attempt))
+fn next(receiver: Str, sender: Str, attempt: Int = 1, options: Str = "") -> Text {
+  outcome = run_command(from(receiver, "receive {sender} --wait 0s {options}", attempt))
+  if outcome.exit_code == 6 { expect outcome.stderr == "" }
   if outcome.exit_code == 0 { outcome.stdout } else { "{outcome.stdout}exit {outcome.exit_code}" }
+}
+
+fn offer(receiver: Str, sender: Str, attempt: Int = 1) -> Text {
+  next(receiver, sender, attempt, "--or-save")
+}
+
+fn peek(receiver: Str, sender: Str, attempt: Int = 1, options: Str = "") -> Text {
+  next(receiver, sender, attempt, "--peek {options}")
 }
 
 test "messages arrive in order, and then the sender's end" {
@@ -372,26 +398,21 @@ test "a send that's interrupted arrives whole or not at all" {
   })
 }
 
-const most_file_operations = 120  // Those of the supervisors that it wakes count too.
-
-// Starts a command, and does `meanwhile` just before one of its file operations. The test runs once
-// for each of them. Returns the command, which has ended.
-fn at_each_step(
-  command: Str,
-  meanwhile: fn(HostProcess),
-  most: Int = most_file_operations,
-) -> HostProcess {
+// Does `meanwhile` just before one of the file operations that any process makes during `work`. The
+// test runs once for each of them, and fails if there are `most` or more.
+fn at_each_step_during<T: Owned>(most: Int, work: fn() -> T, meanwhile: fn()) -> T {
   operation = each(1..=most)
-  process = start_command(command)
-  (code, reached) = sim.pause_at_file_operation(
-    operation,
-    1m,
-    () => process.wait_for_exit(2m),
-    _ => meanwhile(process),
-  )
-
+  (outcome, reached) = sim.pause_at_file_operation(operation, 1m, work, _ => meanwhile())
   if operation == most { expect reached is none }  // So none was left out.
-  expect code is not none
+  outcome
+}
+
+// Runs a command to its end, and does `meanwhile` at each step. The steps of the supervisors that
+// it wakes count toward `most` too.
+fn at_each_step(command: Str, meanwhile: fn(HostProcess), most: Int = 120) -> HostProcess {
+  process = start_command(command)
+  exit_code = at_each_step_during(most, () => process.wait_for_exit(2m), () => meanwhile(process))
+  expect exit_code is not none
   process
 }
 
@@ -586,13 +607,19 @@ test "a receive that's waiting ends as soon as its solver is rolled back" {
   })
 }
 
-// Keeps every command from its turn while `work` runs.
-fn holding_recovery_lock(work: fn()) {
+fn holding_lock(file: Path, work: fn()) {
   main_host().run_function(() => {
-    _lock = io.lock("bridge/recovery.lock") catch e { panic("{e}") }
+    _lock = io.lock(file) catch e { panic("{e}") }
     work()
   })
 }
+
+// Keeps every command from its turn while `work` runs.
+fn holding_recovery_lock(work: fn()) { holding_lock("bridge/recovery.lock", work) }
+
+// Acts as deck's receive of its own first message, which is blocked on its output while `work`
+// runs.
+fn while_printing(work: fn()) { holding_lock("bridge/printing/deck.1.deck.1", work) }
 
 test "being sent back by another's crash uses up no restart, even if the solver fails of it" {
   with_bridge(() => {
@@ -650,8 +677,6 @@ type Rehearsal {
   attempts: List<Int> = [1, 1, 1],
   stamps: Size = 0,
 }
-
-const names: List<Text> = ["deck", "cable", "wind"]
 
 fn Rehearsal.send(edit self, solver: Size, peer: Size) {
   @stamps += 1
@@ -837,7 +862,6 @@ fn write_old_group() {
 
 test "a group from before checksums carries on, and its new files are checked" {
   with_machine(() => {
-    Exec.register("idle", Script { steps: [:sleep(24h)] })
     write_old_group()
     a = start_solver("a")
     expect a.stderr() == "together: a starts attempt 2 from checkpoint 1\n"
@@ -922,21 +946,10 @@ test "a message that's damaged at any step of its receive is never passed off as
   })
 }
 
-const most_start_operations = 250
-
-// Runs a solver, and does `meanwhile` just before one of the file operations that lead up to its
-// start. The test runs once for each of them.
+// Runs a solver, and does `meanwhile` at each step that leads up to its start.
 fn at_each_step_of_start(name: Str, meanwhile: fn()) -> HostProcess {
-  operation = each(1..=most_start_operations)
   process = start_command("run bridge {name} -- idle")
-  (_, reached) = sim.pause_at_file_operation(
-    operation,
-    1m,
-    () => becomes_true(1m, () => not process.stderr().is_empty()),
-    _ => meanwhile(),
-  )
-
-  if operation == most_start_operations { expect reached is none }  // So none was left out.
+  _ = at_each_step_during(250, () => becomes_true(1m, () => process.stderr() != ""), meanwhile)
   process
 }
 
@@ -1079,18 +1092,10 @@ test "a solver that loses a message just before it exits with 0 hasn't finished"
   })
 }
 
-// This is a receive that has counted, and is blocked on its output while `work` runs.
-fn while_printing(file: Path, work: fn()) {
-  main_host().run_function(() => {
-    _lock = io.lock(file) catch e { panic("{e}") }
-    work()
-  })
-}
-
 test "a receive that's still printing spoils nothing, but its solver can't finish without it" {
   with_message_waiting("brief", deck => {
     expect next("deck", "deck") == "load"
-    while_printing("bridge/printing/deck.1.deck.1", () => {
+    while_printing(() => {
       send("deck", "deck", "sway")
       expect next("deck", "deck") == "sway"
       wait(8s)
@@ -1127,7 +1132,7 @@ test "another's save, and its sweep, leave a printing receive to be noticed if i
   with_message_waiting("idle", deck => {
     _ = start_solver("cable")
     expect next("deck", "deck") == "load"
-    while_printing("bridge/printing/deck.1.deck.1", () => save("cable", "taut"))
+    while_printing(() => save("cable", "taut"))
     expect becomes_true(1s, () => deck.stderr().contains(deck_lost_one))
   })
 }
@@ -1175,7 +1180,7 @@ test "a checkpoint's counts match its state, whichever step of the save a send o
 test "a save can't count a message that its solver is still being handed" {
   with_message_waiting("idle", deck => {
     expect next("deck", "deck") == "load"
-    while_printing("bridge/printing/deck.1.deck.1", () => {
+    while_printing(() => {
       expect_refusal(from("deck", "save sent"), 1, "was still printing")
       expect status().starts_with("deck: in attempt 1; checkpoints kept: 1\n")
     })
@@ -1240,23 +1245,6 @@ test "a solver that has finished but may go back keeps its messages" {
       expect status().contains("\ncable never read deck's message 1\n")
     }
   })
-}
-
-// Starts a group whose solvers are all running. Any that's called brief finishes after 10 s.
-fn with_running(solvers: [Str], scene: fn(List<HostProcess>)) {
-  with_machine(() => {
-    expect run_command("init bridge {solvers.join(" ")}") == CommandResult {}
-    Exec.register("idle", Script { steps: [:sleep(24h)] })
-    Exec.register("brief", Script { steps: [:sleep(10s)] })
-    scene(solvers.map(name => start_solver(name, if name == "brief" { "brief" } else { "idle" })))
-  })
-}
-
-// Like `next`, but offers to save.
-fn offer(receiver: Str, sender: Str, attempt: Int = 1) -> Text {
-  outcome = run_command(from(receiver, "receive {sender} --or-save --wait 0s", attempt))
-  if outcome.exit_code == 6 { expect outcome.stderr == "" }
-  if outcome.exit_code == 0 { outcome.stdout } else { "{outcome.stdout}exit {outcome.exit_code}" }
 }
 
 // Solver a saves with a message that `peer` hasn't saved, and then sends `next_peer` a1.
@@ -1534,7 +1522,7 @@ test "a refused save doesn't answer a request" {
   with_message_waiting("idle", _ => {
     securing = start_securing()
     expect next("deck", "deck") == "load"
-    while_printing("bridge/printing/deck.1.deck.1", () => {
+    while_printing(() => {
       expect_refusal(from("deck", "save sent"), 1, "nothing was saved")
       expect asked() == ["deck"] and securing.wait_for_exit(1s) is none
     })
@@ -1557,7 +1545,6 @@ test "several requests at once are each judged by their own" {
 
 test "a group that the program wrote before it kept requests can be secured" {
   with_machine(() => {
-    Exec.register("idle", Script { steps: [:sleep(24h)] })
     write_old_group()
     expect run_command("secure bridge --wait 0s") == secured
     a = start_solver("a")
@@ -1666,12 +1653,6 @@ test "a request, offers and saves at the same time end in a secured group" {
   })
 }
 
-// Like `next`, but b peeks at a's message.
-fn peek(options: Str = "", attempt: Int = 1) -> Text {
-  outcome = run_command(from("b", "receive a --peek --wait 0s {options}", attempt))
-  if outcome.exit_code == 0 { outcome.stdout } else { "{outcome.stdout}exit {outcome.exit_code}" }
-}
-
 test "the help lists --peek" {
   with_machine(() => expect run_command("receive --help").stdout.contains("--peek"))
 }
@@ -1679,10 +1660,10 @@ test "the help lists --peek" {
 test "a peek prints the next message, and leaves it owed" {
   with_running(["a", "b"], _ => {
     for text in ["one", "two"] { send("a", "b", text) }
-    for _ in 0..2 { expect peek() == "one" }
+    for _ in 0..2 { expect peek("b", "a") == "one" }
     expect status().contains("\nb is owed a's messages 1 to 2\n")
-    expect next("b", "a") == "one" and peek() == "two" and next("b", "a") == "two"
-    expect peek() == "exit 3"
+    expect next("b", "a") == "one" and peek("b", "a") == "two" and next("b", "a") == "two"
+    expect peek("b", "a") == "exit 3"
   })
 }
 
@@ -1703,11 +1684,11 @@ test "a peek waits for a message, and tells of the sender's end only once that's
 test "a message that was peeked at before a save is still owed after a crash" {
   with_running(["a", "b"], solvers => {
     send("a", "b", "one")
-    expect peek() == "one"
+    expect peek("b", "a") == "one"
     save("b", "state")
     kill_command(solvers[1])
     expect_restart(start_solver("b"), "checkpoint 1")
-    expect status().starts_with("a: in attempt 1;") and peek() == "exit 5"
+    expect status().starts_with("a: in attempt 1;") and peek("b", "a") == "exit 5"
     for text in ["one", "exit 3"] { expect next("b", "a", 2) == text }
   })
 }
@@ -1719,7 +1700,7 @@ test "a peek prints none of a damaged message, until it's put back" {
     expect_damaged(from("b", "receive a --peek"), "messages/a.b.1.1")
     expect not status().contains("abandoned")
     write_file("bridge/messages/a.b.1.1", "one")
-    expect peek() == "one" and next("b", "a") == "one"
+    expect peek("b", "a") == "one" and next("b", "a") == "one"
   })
 }
 
@@ -1727,20 +1708,20 @@ test "a peek that offers to save is told to by secure" {
   with_running(["a", "b"], _ => {
     send("a", "b", "one")
     securing = start_securing()
-    expect peek("--or-save") == "exit 6"
+    expect peek("b", "a", options: "--or-save") == "exit 6"
     for name in ["a", "b"] { save(name, "state") }
     expect outcome_of(securing) == secured
-    expect peek("--or-save") == "one" and next("b", "a") == "one"
+    expect peek("b", "a", options: "--or-save") == "one" and next("b", "a") == "one"
   })
 }
 
 test "a peek that would spoil another's checkpoint asks for a save, which a plain one ignores" {
   with_running(["a", "b"], solvers => {
     save_on_unsaved("b", "b")
-    expect peek("--or-save") == "exit 6"
+    expect peek("b", "a", options: "--or-save") == "exit 6"
     takes_advice = each(true, false)
     if takes_advice { save("b", "state") }
-    expect peek(if takes_advice { "--or-save" } else { "" }) == "a1"
+    expect peek("b", "a", options: if takes_advice { "--or-save" } else { "" }) == "a1"
 
     // Taking it too would cost nobody any more.
     if each(true, false) { expect offer("b", "a") == "a1" }
@@ -1755,7 +1736,7 @@ test "a solver that peeked at an abandoned message goes back, and gets the new o
   with_running(["a", "b"], solvers => {
     save("b", "before")
     send("a", "b", "stale")
-    expect peek() == "stale"
+    expect peek("b", "a") == "stale"
     if each(true, false) { save("b", "after") }
     expect status().contains("b goes back to checkpoint 1: it used a's abandoned message 1")
 
@@ -1763,7 +1744,7 @@ test "a solver that peeked at an abandoned message goes back, and gets the new o
     _ = start_solver("a")
     expect_restart(solvers[1], "checkpoint 1")
     send("a", "b", "fresh", attempt: 2)
-    expect peek(attempt: 2) == "fresh" and next("b", "a", 2) == "fresh"
+    expect peek("b", "a", 2) == "fresh" and next("b", "a", 2) == "fresh"
   })
 }
 
@@ -1868,7 +1849,7 @@ test "a save is overtaken by the first peek at a message or by its taking, and n
   with_running(["a", "b"], _ => {
     send("a", "b", "one")
     (has_peeked, options) = each((false, "--peek"), (true, "--peek"), (true, ""))
-    if has_peeked { expect peek() == "one" }
+    if has_peeked { expect peek("b", "a") == "one" }
     write_file("state", "")
     saving = at_each_step(from("b", "save state"), _ => {
       is_copying = not contents_in("attempts").is_empty()
@@ -1891,7 +1872,7 @@ test "peeks, receives and a save at the same time lose and repeat nothing" {
     (peeks, taken, _) = simulate(
       only: [],
       () => tasks.all(
-        () => tasks.map_index(2, _ => peek()),
+        () => tasks.map_index(2, _ => peek("b", "a")),
         () => [next("b", "a"), next("b", "a")].join(" "),
         () => save_until_accepted("b", "state"),
       ),
@@ -2178,21 +2159,16 @@ test "a finish that's waiting for room ends with a signal, or with an error that
   })
 }
 
-const most_finish_operations = 200
-
 test "whichever step of a finish the disk fills at, the run ends well once there's room" {
   set_time_limit(120s)
   with_running(["brief"], solvers => {
     wait(9s)
-    operation = each(1..=most_finish_operations)
-    (early_code, reached) = sim.pause_at_file_operation(
-      operation,
-      1m,
+    early_code = at_each_step_during(
+      200,
       () => solvers[0].wait_for_exit(5s),
-      _ => set_disk_fault(:full, optional: true),
+      () => set_disk_fault(:full, optional: true),
     )
 
-    if operation == most_finish_operations { expect reached is none }  // So none was left out.
     set_disk_fault(:ok)
     expect solvers[0].wait_for_exit(1s) == 0
     expect notices_of_waiting(solvers[0]) == if early_code is none { 1 } else { 0 }
