@@ -1,8 +1,8 @@
-// These tests run the real main on a simulated machine.
+// The tests in scenes/ run the real main on this simulated machine. Each file there has one
+// subject, and scenes/helpers/ has what they share.
 import exec { Script }
 import io
 import random
-import sim
 import tasks
 import unix
 import server/scenarios {
@@ -11,11 +11,24 @@ import server/scenarios {
   start_command, wait, write_file,
 }
 import ./model { Model }
+import ./scenes/helpers/commands {
+  at_risk, expect_damaged, expect_refusal, expect_restart, from, kill_command, next, offer,
+  outcome_of, peek, save, save_until_accepted, secured, send, start_securing, start_solver, status,
+}
+import ./scenes/helpers/files {
+  Mishap, contents_in, files_of, holding_recovery_lock, is_kept, move_folder, stored,
+  while_printing,
+}
+import ./scenes/helpers/groups {
+  entangle, names, rolled_back, save_on_unsaved, state_after_power_cut, with_bridge,
+  with_message_waiting, with_running, write_old_group,
+}
+import ./scenes/helpers/steps { at_each_step, at_each_step_during, at_each_step_of_start }
 
 with scenarios
 
 // The solvers' programs only pass time, and a test runs their commands for them.
-fn with_machine(scene: fn()) {
+pub fn with_machine(scene: fn()) {
   scenarios.run(main, autostart: false, () => {
     Exec.register("idle", Script { steps: [:sleep(24h)] })
     Exec.register("brief", Script { steps: [:sleep(10s)] })
@@ -23,33 +36,6 @@ fn with_machine(scene: fn()) {
     Exec.register("stubborn", Script { steps: [:sleep(24h)], ignores_signals: true })
     scene()
   })
-}
-
-// Makes a group of these solvers in the folder bridge.
-fn with_group(solvers: [Str], scene: fn()) {
-  with_machine(() => {
-    expect run_command("init bridge {solvers.join(" ")}") == CommandResult {}
-    scene()
-  })
-}
-
-const names: [Str] = ["deck", "cable", "wind"]
-
-fn with_bridge(scene: fn()) { with_group(names, scene) }
-
-// Makes a group, and starts all of its solvers. Any that's called brief finishes after 10 s.
-fn with_running(solvers: [Str], scene: fn(List<HostProcess>)) {
-  with_group(solvers, () => {
-    scene(solvers.map(name => start_solver(name, if name == "brief" { "brief" } else { "idle" })))
-  })
-}
-
-fn status() -> Text { run_command("status bridge").stdout }
-
-fn expect_refusal(command: Str, exit_code: Int, message: Str) {
-  outcome = run_command(command)
-  expect outcome.exit_code == exit_code and outcome.stdout == ""
-  expect outcome.stderr.contains(message)
 }
 
 test "a group is made only in a new or empty folder, and with good names" {
@@ -89,23 +75,6 @@ test "of two groups made in one folder at once, one wins" {
   ]))
 }
 
-// Returns the solver's `run`, once that has started an attempt.
-fn start_solver(name: Str, program: Str = "idle") -> HostProcess {
-  process = start_command("run bridge {name} -- {program}")
-  expect becomes_true(5s, () => process.stderr().contains("starts attempt"))
-  process
-}
-
-fn kill_command(process: HostProcess) {
-  process.signal(:kill)
-  expect process.wait_for_exit(1s) is not none
-}
-
-fn expect_restart(supervisor: HostProcess, place: Str, attempt: Int = 2, limit: Duration = 1s) {
-  news = "starts attempt {attempt} from {place}\n"
-  expect becomes_true(limit, () => supervisor.stderr().ends_with(news))
-}
-
 test "a solver runs once at a time, and not again once it has finished" {
   with_bridge(() => {
     deck = start_solver("deck", "brief")
@@ -137,39 +106,6 @@ test "a solver that's stopped along with its supervisor is found by its lock" {
     expect recovery.stdout.starts_with("deck: waiting at the beginning")
     expect run_command("recover bridge") == CommandResult { stdout: recovery.stdout }
   })
-}
-
-// A command line as one of the solver's attempts would run it.
-fn from(solver: Str, command: Str, attempt: Int = 1) -> Text {
-  id = Exec.start_settings[0].env.first_where(variable => variable.name == "TOGETHER_GROUP_ID")
-    else panic("a supervisor tells its solver which group it's in")
-  group = "TOGETHER_GROUP=bridge TOGETHER_GROUP_ID={id.value}"
-  "{group} TOGETHER_SOLVER={solver} TOGETHER_ATTEMPT={attempt} {command}"
-}
-
-fn send(sender: Str, receiver: Str, text: Str, attempt: Int = 1) {
-  write_file(text, text)
-  expect run_command(from(sender, "send {receiver} {text}", attempt)) == CommandResult {}
-}
-
-fn save(solver: Str, text: Str, attempt: Int = 1) {
-  write_file(text, text)
-  expect run_command(from(solver, "save {text}", attempt)) == CommandResult {}
-}
-
-// Returns the next message, or the exit code if there's none.
-fn next(receiver: Str, sender: Str, attempt: Int = 1, options: Str = "") -> Text {
-  outcome = run_command(from(receiver, "receive {sender} --wait 0s {options}", attempt))
-  if outcome.exit_code == 6 { expect outcome.stderr == "" }
-  if outcome.exit_code == 0 { outcome.stdout } else { "{outcome.stdout}exit {outcome.exit_code}" }
-}
-
-fn offer(receiver: Str, sender: Str, attempt: Int = 1) -> Text {
-  next(receiver, sender, attempt, "--or-save")
-}
-
-fn peek(receiver: Str, sender: Str, attempt: Int = 1, options: Str = "") -> Text {
-  next(receiver, sender, attempt, "--peek {options}")
 }
 
 test "messages arrive in order, and then the sender's end" {
@@ -292,19 +228,6 @@ test "a full disk delays a recovery, and stops no healthy solver" {
   })
 }
 
-fn is_kept(file: Str) -> Bool { read_file("bridge/{file}") is not none }
-
-// Cable's second checkpoint has a message from wind, and one that deck hasn't saved.
-fn entangle() -> List<HostProcess> {
-  solvers = ["deck", "cable", "wind"].map(name => start_solver(name))
-  send("wind", "cable", "gust")
-  for name in ["deck", "cable", "wind"] { save(name, "{name}-1") }
-  send("deck", "cable", "load")
-  expect next("cable", "wind") == "gust" and next("cable", "deck") == "load"
-  save("cable", "cable-2")
-  solvers
-}
-
 test "files go as soon as a save makes them unneeded" {
   with_bridge(() => {
     _ = entangle()
@@ -336,19 +259,6 @@ test "whichever of its own files a group loses, init never leads to the loss of 
     expect contents_in(kept).sorted() == work
   })
 }
-
-// Cuts the power, starts every solver again, and returns their checkpoints and cable's messages.
-fn state_after_power_cut() -> Text {
-  power_loss()
-  checkpoints = ["deck", "cable", "wind"].map(name => {
-    _ = start_solver(name)
-    read_file("bridge/attempts/{name}.2/checkpoint") else "none"
-  })
-
-  "{checkpoints.join(" ")}, {next("cable", "wind", 2)}, {next("cable", "deck", 2)}"
-}
-
-const rolled_back = "deck-1 cable-1 wind-1, gust, exit 3"
 
 test "a recovery that's interrupted at any point comes out the same" {
   with_bridge(() => {
@@ -398,24 +308,6 @@ test "a send that's interrupted arrives whole or not at all" {
   })
 }
 
-// Does `meanwhile` just before one of the file operations that any process makes during `work`. The
-// test runs once for each of them, and fails if there are `most` or more.
-fn at_each_step_during<T: Owned>(most: Int, work: fn() -> T, meanwhile: fn()) -> T {
-  operation = each(1..=most)
-  (outcome, reached) = sim.pause_at_file_operation(operation, 1m, work, _ => meanwhile())
-  if operation == most { expect reached is none }  // So none was left out.
-  outcome
-}
-
-// Runs a command to its end, and does `meanwhile` at each step. The steps of the supervisors that
-// it wakes count toward `most` too.
-fn at_each_step(command: Str, meanwhile: fn(HostProcess), most: Int = 120) -> HostProcess {
-  process = start_command(command)
-  exit_code = at_each_step_during(most, () => process.wait_for_exit(2m), () => meanwhile(process))
-  expect exit_code is not none
-  process
-}
-
 test "a send that's signaled at any step has counted just if it exits with 0" {
   with_bridge(() => {
     for name in ["deck", "cable"] { _ = start_solver(name) }
@@ -434,15 +326,6 @@ test "a receive that's signaled at any step has counted just if it exits with 0"
     expect (receiving.stdout(), next("cable", "deck"))
       == if receiving.exit_code() == 0 { ("load", "exit 3") } else { ("", "load") }
   })
-}
-
-fn save_until_accepted(solver: Str, text: Str) {
-  write_file(text, text)
-  loop {
-    outcome = run_command(from(solver, "save {text}"))
-    if outcome == CommandResult {} { return }
-    expect outcome.exit_code == 1 and outcome.stderr.starts_with("together: nothing was saved")
-  }
 }
 
 test "solvers that send, receive and save at the same time lose and repeat nothing" {
@@ -538,18 +421,6 @@ test "a supervisor reports a ledger that someone has swapped for an older one" {
   })
 }
 
-// A group's files, but for the drafts of sends and saves, which never count.
-fn files_of(group: Str) -> Map<Text, List<u8>> {
-  main_host().edit_disk(disk => Map.of_pairs(disk.files.filter_map((path, contents) => {
-    name = try path.strip_prefix("{group}/")
-    if name.contains("draft.") { none } else { (copy name, copy contents) }
-  })))
-}
-
-fn move_folder(source: Path, target: Path) {
-  main_host().run_function(() => io.rename(source, target) catch e { panic("{e}") })
-}
-
 test "a group that takes another's place at any step is left alone by the other's processes" {
   with_bridge(() => {
     deck = start_solver("deck", "brief")
@@ -606,20 +477,6 @@ test "a receive that's waiting ends as soon as its solver is rolled back" {
     expect waiting.wait_for_exit(1s) == 5
   })
 }
-
-fn holding_lock(file: Path, work: fn()) {
-  main_host().run_function(() => {
-    _lock = io.lock(file) catch e { panic("{e}") }
-    work()
-  })
-}
-
-// Keeps every command from its turn while `work` runs.
-fn holding_recovery_lock(work: fn()) { holding_lock("bridge/recovery.lock", work) }
-
-// Acts as deck's receive of its own first message, which is blocked on its output while `work`
-// runs.
-fn while_printing(work: fn()) { holding_lock("bridge/printing/deck.1.deck.1", work) }
 
 test "being sent back by another's crash uses up no restart, even if the solver fails of it" {
   with_bridge(() => {
@@ -736,13 +593,6 @@ fn Rehearsal.restart(edit self, crashed: [Size]) {
   @expect_only_needed_files()
 }
 
-// What each file in one of the group's folders holds.
-fn contents_in(folder: Str) -> List<Text> {
-  main_host().edit_disk(disk => disk.files.filter_map((path, contents) => {
-    if path.starts_with("bridge/{folder}/") { contents.utf8_lossy() } else { none }
-  }))
-}
-
 // The checkpoints that some solver's crash would lead back to, and the messages that it would leave
 // owed.
 fn Rehearsal.needed_stamps(self) -> (Set<Text>, Set<Text>) {
@@ -806,10 +656,6 @@ test "the files, deliveries and restarts agree with the model" (seed: u64) {
   })
 }
 
-fn stored(file: Str) -> Text { read_file("bridge/{file}") else panic("{file} is kept") }
-
-fn expect_damaged(command: Str, file: Str) { expect_refusal(command, 1, "{file}\" is damaged") }
-
 test "a damaged checkpoint starts no attempt, until it's put back" {
   with_bridge(() => {
     deck = start_solver("deck")
@@ -845,21 +691,6 @@ test "a damaged message is neither printed nor counted, until it's put back" {
   })
 }
 
-// The program left this before it kept checksums. The solver had sent itself a message, and saved.
-fn write_old_group() {
-  solvers = `"solvers":[{"name":"a","checkpoints_saved":1,"attempts":[[0]]}]`
-  timelines = `"timelines":[[{"mark":{"checkpoint":1},"sent":[1],"received":[0]}]]`
-  write_file(
-    "bridge/ledger.json",
-    `{"crc32":4197815583,"ledger":{` + "{solvers},{timelines}" + `}}`,
-  )
-  write_file("bridge/.together", "a group of solvers")
-  for lock in ["recovery.lock", "alive/a"] { write_file("bridge/{lock}", "") }
-  write_file("bridge/checkpoints/a.1", "state")
-  write_file("bridge/messages/a.a.1.1", "old")
-  main_host().run_function(() => io.make_folders("bridge/attempts") catch e { panic("{e}") })
-}
-
 test "a group from before checksums carries on, and its new files are checked" {
   with_machine(() => {
     write_old_group()
@@ -880,6 +711,7 @@ test "a group from before checksums carries on, and its new files are checked" {
 }
 
 type Damage = flip(at: Size, bit: Bit) | cut(Size) | grow(List<u8>) | overwrite
+
 type Bit = Int where 0 <= it < 8
 
 // The result may be the same as `sound`. `other` is what another stored file holds.
@@ -944,13 +776,6 @@ test "a message that's damaged at any step of its receive is never passed off as
     expect (receiving.exit_code() == 0 and receiving.stdout() == "load")
       or (receiving.exit_code() == 1 and receiving.stderr().contains("is damaged"))
   })
-}
-
-// Runs a solver, and does `meanwhile` at each step that leads up to its start.
-fn at_each_step_of_start(name: Str, meanwhile: fn()) -> HostProcess {
-  process = start_command("run bridge {name} -- idle")
-  _ = at_each_step_during(250, () => becomes_true(1m, () => process.stderr() != ""), meanwhile)
-  process
 }
 
 test "a checkpoint that's damaged at any step of a start is never handed to the solver" {
@@ -1030,15 +855,6 @@ test "a receive that loses its message crashes its attempt, and uses one restart
       for text in ["one", "two"] { expect next("deck", "deck", 2) == text }
       expect deck.wait_for_exit(1m) == 0
     }
-  })
-}
-
-fn with_message_waiting(program: Str, scene: fn(HostProcess)) {
-  with_bridge(() => {
-    deck = start_solver("deck", program)
-    send("deck", "deck", "load")
-    save("deck", "sent")
-    scene(deck)
   })
 }
 
@@ -1247,14 +1063,6 @@ test "a solver that has finished but may go back keeps its messages" {
   })
 }
 
-// Solver a saves with a message that `peer` hasn't saved, and then sends `next_peer` a1.
-fn save_on_unsaved(peer: Str, next_peer: Str) {
-  send(peer, "a", "{peer}1")
-  expect offer("a", peer) == "{peer}1"
-  save("a", "state")
-  send("a", next_peer, "a1")
-}
-
 test "a receive that would spoil another's checkpoint asks for a save, which a plain one ignores" {
   with_running(["a", "b"], solvers => {
     save_on_unsaved("b", "b")
@@ -1376,27 +1184,9 @@ test "whichever step of one receive another is at, just one of them is told to s
   })
 }
 
+// The solvers that `status` says are asked to save.
 fn asked() -> List<Text> {
   status().lines().filter_map(text => copy try text.strip_suffix(" is asked to save"))
-}
-
-// Returns once the request has been made.
-fn start_securing(options: Str = "") -> HostProcess {
-  securing = start_command("secure bridge {options}")
-  expect securing.wait_for_exit(1s) is none
-  securing
-}
-
-fn outcome_of(process: HostProcess) -> CommandResult {
-  exit_code = process.wait_for_exit(1s) else panic("the command is still waiting")
-  CommandResult { exit_code, stdout: process.stdout(), stderr: process.stderr() }
-}
-
-const secured = CommandResult { stdout: "secured\n" }
-
-fn at_risk(solvers: Str) -> CommandResult {
-  stderr = "together: work from before the request is still at risk: {solvers}\n"
-  CommandResult { exit_code: 3, stderr }
 }
 
 // The command may have done the recovery, and reported it first.
@@ -1769,6 +1559,7 @@ test "a solver that finishes after a peek is done only once that message is save
   })
 }
 
+// Deck is still in attempt 1, and gets its message just once.
 fn expect_nothing_lost() {
   wait(1s)
   save("deck", "later")
@@ -2045,30 +1836,6 @@ test "a slow check holds up no solver, outlasts --wait, and goes by what's neede
     expect outcome_of(securing)
       == if is_sound { secured } else { CommandResult { exit_code: 1, stderr } }
   })
-}
-
-type Mishap =
-  | ledger_damaged
-  | ledger_removed
-  | ledger_denied
-  | ledger_of_smaller_group
-  | alive_lock_removed
-  | recovery_lock_removed
-  | group_moved
-
-fn Mishap.happen(self) {
-  match self {
-    :ledger_damaged => write_file("bridge/ledger.json", "[")
-    :ledger_removed => remove_file("bridge/ledger.json")
-    :ledger_denied => main_host().edit_disk(disk => disk.denied.push("bridge/ledger.json"))
-    :ledger_of_smaller_group => {
-      expect run_command("init small deck") == CommandResult {}
-      write_file("bridge/ledger.json", read_file("small/ledger.json") else panic("it was made"))
-    }
-    :alive_lock_removed => remove_file("bridge/alive/wind")
-    :recovery_lock_removed => remove_file("bridge/recovery.lock")
-    :group_moved => move_folder("bridge", "moved")
-  }
 }
 
 // SIGCONT follows, in case the solver is suspended.
