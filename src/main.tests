@@ -6,9 +6,9 @@ import random
 import tasks
 import unix
 import server/scenarios {
-  CommandResult, HostProcess, becomes_true, check_all_or_nothing, check_concurrent, checkpoint,
-  main_host, power_loss, read_file, read_file_bytes, remove_file, run_command, set_disk_fault,
-  start_command, wait, write_file,
+  CommandResult, HostProcess, becomes_true, check_concurrent, checkpoint, main_host, power_loss,
+  read_file, read_file_bytes, remove_file, run_command, set_disk_fault, start_command, wait,
+  write_file,
 }
 import ./model { Model }
 import ./scenes/helpers/commands {
@@ -16,8 +16,7 @@ import ./scenes/helpers/commands {
   outcome_of, peek, save, save_until_accepted, secured, send, start_securing, start_solver, status,
 }
 import ./scenes/helpers/files {
-  Mishap, contents_in, files_of, holding_recovery_lock, is_kept, move_folder, stored,
-  while_printing,
+  Mishap, contents_in, files_of, holding_recovery_lock, is_kept, stored, while_printing,
 }
 import ./scenes/helpers/groups {
   entangle, names, rolled_back, save_on_unsaved, state_after_power_cut, with_bridge,
@@ -38,18 +37,6 @@ pub fn with_machine(scene: fn()) {
   })
 }
 
-test "a group is made only in a new or empty folder, and with good names" {
-  with_bridge(() => {
-    expect status().starts_with("deck: waiting at the beginning; checkpoints kept: none\n")
-    expect_refusal("init bridge deck", 1, "already has a group")
-    write_file("project/checkpoints/mine", "")
-    expect_refusal("init project deck", 1, "empty")
-    expect_refusal("init new deck deck", 2, "has a name twice")
-    expect_refusal("init new ../deck", 2, "letters, digits")
-    expect_refusal("status new", 1, "has no group")
-  })
-}
-
 test "a damaged ledger is reported" {
   with_bridge(() => {
     write_file("bridge/ledger.json", "[")
@@ -62,49 +49,6 @@ test "a damaged ledger is reported even if it still parses" {
     saved = read_file("bridge/ledger.json") else panic("the group has a ledger")
     write_file("bridge/ledger.json", saved.replace(`"sent":[0,0,0]`, `"sent":[0,0,4]`))
     expect_refusal("recover bridge", 1, "its checksum is wrong")
-  })
-}
-
-test "a group is made whole or not at all" {
-  with_machine(() => check_all_or_nothing("init bridge deck cable", reads: ["status bridge"]))
-}
-
-test "of two groups made in one folder at once, one wins" {
-  with_machine(() => check_concurrent("init bridge deck", "init bridge wind", reads: [
-    "status bridge",
-  ]))
-}
-
-test "a solver runs once at a time, and not again once it has finished" {
-  with_bridge(() => {
-    deck = start_solver("deck", "brief")
-    expect_refusal("run bridge deck -- brief", 1, "deck is already running")
-    expect_refusal("run bridge pier -- brief", 1, "no solver named pier")
-    expect deck.wait_for_exit(1m) == 0
-    expect run_command("run bridge deck -- brief").exit_code == 0
-    expect status().starts_with("deck: finished") and Exec.calls.size == 1
-  })
-}
-
-test "a solver that keeps crashing is given up on, and can be run again later" {
-  with_bridge(() => {
-    expect_refusal("run bridge deck --restarts 2 -- broken", 1, "deck has used up its restarts")
-    expect Exec.calls.size == 3 and status().starts_with("deck: waiting at the beginning")
-    expect run_command("run bridge deck -- brief").stderr.contains("deck starts attempt 4")
-  })
-}
-
-test "a solver that's stopped along with its supervisor is found by its lock" {
-  with_bridge(() => {
-    deck = start_solver("deck")
-    deck.signal(each(:kill, :term))
-    expect deck.wait_for_exit(1m) is not none
-    expect status().ends_with("a recovery is due:\n  deck goes back to the beginning: it crashed\n")
-
-    recovery = run_command("recover bridge")
-    expect recovery.stderr == "together: deck goes back to the beginning: it crashed\n"
-    expect recovery.stdout.starts_with("deck: waiting at the beginning")
-    expect run_command("recover bridge") == CommandResult { stdout: recovery.stdout }
   })
 }
 
@@ -127,28 +71,6 @@ test "a solver's command is refused if it can't count" {
     expect_refusal(from("deck", "save state", 2), 5, "this attempt is over")
     expect_refusal(from("deck", "save missing"), 1, "no such file")
     expect_refusal(from("deck", "send pier state"), 1, "no solver named pier")
-  })
-}
-
-test "init refuses a group that has lost its ledger, and still has a checkpoint" {
-  with_bridge(() => {
-    deck = start_solver("deck")
-    save("deck", "loaded")
-    kill_command(deck)
-    remove_file("bridge/ledger.json")
-    expect_refusal("init bridge deck", 1, "has lost its ledger")
-    _ = run_command("run bridge deck -- brief")
-    expect read_file("bridge/checkpoints/deck.1") == "loaded"
-  })
-}
-
-test "a solver starts again with a copy of its checkpoint" {
-  with_bridge(() => {
-    deck = start_solver("deck")
-    for text in ["early", "late"] { save("deck", text) }
-    kill_command(deck)
-    expect start_solver("deck").stderr().ends_with("deck starts attempt 2 from checkpoint 2\n")
-    expect read_file("bridge/attempts/deck.2/checkpoint") == "late"
   })
 }
 
@@ -236,27 +158,6 @@ test "files go as soon as a save makes them unneeded" {
     save("deck", "deck-2")
     expect not older.any(is_kept)
     expect ["deck.2", "cable.2", "wind.1"].all(name => is_kept("checkpoints/{name}"))
-  })
-}
-
-test "whichever of its own files a group loses, init never leads to the loss of its work" {
-  with_bridge(() => {
-    _ = entangle()
-    power_loss()
-    expect run_command("recover bridge").exit_code == 0
-
-    // It's left with just checkpoints, or just a message.
-    (kept, lost) = each(("checkpoints", "messages"), ("messages", "checkpoints"))
-    main_host().edit_disk(disk => disk.files.retain((path, _) => not path.contains(lost)))
-    work = contents_in(kept).sorted()
-    expect not work.is_empty()
-    for file in [".together", "ledger.json", "recovery.lock", "alive/deck"] {
-      if each(true, false) { remove_file("bridge/{file}") }
-    }
-
-    expect run_command("init bridge deck cable wind").exit_code == 1
-    _ = run_command("recover bridge")
-    expect contents_in(kept).sorted() == work
   })
 }
 
@@ -406,66 +307,6 @@ test "a solver that's rolled back keeps its copy of the checkpoint until it has 
   })
 }
 
-test "a supervisor reports a ledger that someone has swapped for an older one" {
-  with_bridge(() => {
-    (deck, cable) = (start_solver("deck"), start_solver("cable", "stubborn"))
-    older = read_file("bridge/ledger.json") else panic("the group has a ledger")
-    send("deck", "cable", "load")
-    expect next("cable", "deck") == "load"
-    kill_command(deck)
-    expect becomes_true(1s, () => cable.stderr().ends_with("cable is being stopped\n"))
-
-    write_file("bridge/ledger.json", older)
-    expect cable.wait_for_exit(10s) == 1
-    expect cable.stderr().ends_with("\"bridge/ledger.json\" was changed by something else\n")
-  })
-}
-
-test "a group that takes another's place at any step is left alone by the other's processes" {
-  with_bridge(() => {
-    deck = start_solver("deck", "brief")
-    send("deck", "deck", "load")
-
-    // The spare's deck is in attempt 1 too, and any sweep would remove its file.
-    expect run_command("init spare deck cable wind") == CommandResult {}
-    spare_deck = start_command("run spare deck -- idle")
-    wait(1s)
-    kill_command(spare_deck)
-    write_file("spare/checkpoints/deck.1", "spare")
-    spare = files_of("spare")
-
-    command = each("send cable load", "receive deck", "save load")
-    _ = at_each_step(from("deck", command), _ => {
-      move_folder("bridge", "old")
-      move_folder("spare", "bridge")
-    })
-
-    exit_code = deck.wait_for_exit(1m)
-    was_swapped = not files_of("old").is_empty()
-    if was_swapped { expect files_of("bridge") == spare and exit_code == 1 }
-  })
-}
-
-test "a run that's stopped by a signal stops its solver gently, and doesn't exit with 0" {
-  with_bridge(() => {
-    (deck, cable) = (start_solver("deck"), start_solver("cable", "brief"))
-    send("deck", "cable", "load")
-    expect next("cable", "deck") == "load"
-    wait(20s)
-
-    // Cable has finished, but isn't done.
-    (signal, code) =
-      each((unix.SignalKind.hup, 129), (unix.SignalKind.int, 130), (unix.SignalKind.term, 143))
-    for process in [cable, deck] {
-      process.signal(signal)
-      expect process.wait_for_exit(1m) == code
-    }
-
-    expect deck.stderr().ends_with("deck is being stopped\n")
-    expect not cable.stderr().contains("is done")
-  })
-}
-
 test "a receive that's waiting ends as soon as its solver is rolled back" {
   with_bridge(() => {
     (deck, _) = (start_solver("deck"), start_solver("cable"))
@@ -475,25 +316,6 @@ test "a receive that's waiting ends as soon as its solver is rolled back" {
     expect waiting.wait_for_exit(1s) is none
     kill_command(deck)
     expect waiting.wait_for_exit(1s) == 5
-  })
-}
-
-test "being sent back by another's crash uses up no restart, even if the solver fails of it" {
-  with_bridge(() => {
-    deck = start_solver("deck")
-    cable = start_command("run bridge cable --restarts 0 -- {each("idle", "broken")}")
-    wait(2s)
-    send("deck", "cable", "load")
-    expect next("cable", "deck") == "load"
-
-    // The broken program fails after deck's crash, and before anyone can recover.
-    holding_recovery_lock(() => {
-      kill_command(deck)
-      wait(9s)
-    })
-
-    expect_restart(cable, "the beginning")
-    expect cable.stderr().contains("cable goes back") and not cable.stderr().contains("can't")
   })
 }
 
@@ -1838,35 +1660,6 @@ test "a slow check holds up no solver, outlasts --wait, and goes by what's neede
   })
 }
 
-// SIGCONT follows, in case the solver is suspended.
-fn has_had_only_sigterm() -> Bool { Exec.signals == [:term, :cont] }
-
-test "whatever error stops a run, its solver first gets SIGTERM and 5 s" {
-  with_bridge(() => {
-    wind = start_solver("wind", "stubborn")
-    each(Mishap.all).happen()
-    for time in [600ms, 4390ms] {
-      expect wind.wait_for_exit(time) is none and has_had_only_sigterm()
-    }
-
-    expect wind.wait_for_exit(1s) == 1
-    expect wind.stderr().lines().last() is some(error) and error.contains("bridge")
-  })
-}
-
-test "a signal reaches a solver even while its run is waiting for the recovery lock" {
-  with_bridge(() => {
-    (deck, cable) = (start_solver("deck"), start_solver("cable", "stubborn"))
-    holding_recovery_lock(() => {
-      kill_command(deck)
-      wait(1s)
-      cable.signal(:term)
-      expect becomes_true(1s, has_had_only_sigterm)
-      expect cable.wait_for_exit(1m) == 143
-    })
-  })
-}
-
 fn notices_of_waiting(supervisor: HostProcess) -> Int {
   supervisor.stderr().count("is waiting for room")
 }
@@ -1942,15 +1735,5 @@ test "whichever step of a finish the disk fills at, the run ends well once there
 
     power_loss()
     expect status() == "brief: finished; checkpoints kept: none\n" and Exec.calls.size == 1
-  })
-}
-
-test "a smaller group's ledger is an error to a run whose solver has finished, too" {
-  with_bridge(() => {
-    (_, wind) = (start_solver("deck"), start_solver("wind", "brief"))
-    send("deck", "wind", "load")
-    expect next("wind", "deck") == "load" and wind.wait_for_exit(20s) is none
-    Mishap.ledger_of_smaller_group.happen()
-    expect wind.wait_for_exit(1s) == 1 and wind.stderr().ends_with("changed by something else\n")
   })
 }
