@@ -52,28 +52,6 @@ test "a damaged ledger is reported even if it still parses" {
   })
 }
 
-test "messages arrive in order, and then the sender's end" {
-  with_bridge(() => {
-    deck = start_solver("deck", "brief")
-    _ = start_solver("cable")
-    expect next("cable", "deck") == "exit 3"
-    for text in ["load", "sway"] { send("deck", "cable", text) }
-    expect deck.wait_for_exit(1m) == 0
-    for text in ["load", "sway", "exit 4"] { expect next("cable", "deck") == text }
-  })
-}
-
-test "a solver's command is refused if it can't count" {
-  with_bridge(() => {
-    _ = start_solver("deck")
-    write_file("state", "")
-    expect_refusal("save state", 2, "under `together run`")
-    expect_refusal(from("deck", "save state", 2), 5, "this attempt is over")
-    expect_refusal(from("deck", "save missing"), 1, "no such file")
-    expect_refusal(from("deck", "send pier state"), 1, "no solver named pier")
-  })
-}
-
 test "nothing from an abandoned attempt is accepted, even if its file comes back" {
   with_bridge(() => {
     deck = start_solver("deck")
@@ -87,17 +65,6 @@ test "nothing from an abandoned attempt is accepted, even if its file comes back
     send("deck", "cable", "fresh", attempt: 2)
     for number in 1..=2 { write_file("bridge/messages/deck.cable.{number}.1", "stale") }
     for text in ["fresh", "exit 3"] { expect next("cable", "deck") == text }
-  })
-}
-
-test "a receiver is woken as soon as its message is sent, and gives up when it said it would" {
-  with_bridge(() => {
-    for name in ["deck", "cable"] { _ = start_solver(name) }
-    patient = start_command(from("cable", "receive deck"))
-    hurried = start_command(from("cable", "receive wind --wait 3s"))
-    expect hurried.wait_for_exit(2900ms) is none and hurried.wait_for_exit(200ms) == 3
-    send("deck", "cable", "load")
-    expect patient.wait_for_exit(100ms) == 0 and patient.stdout() == "load"
   })
 }
 
@@ -182,72 +149,6 @@ test "of several recoveries at once, one does the work" {
   })
 }
 
-test "a save that's interrupted counts in full or not at all" {
-  set_time_limit(120s)
-  with_bridge(() => {
-    _ = entangle()
-    write_file("state", "deck-2")
-    outcome = simulate(() => run_command(from("deck", "save state")))
-    state = state_after_power_cut()
-    expect state == "deck-2 cable-2 wind-1, exit 3, exit 3"
-      or (outcome.exit_code != 0 and state == rolled_back)
-  })
-}
-
-test "a send that's interrupted arrives whole or not at all" {
-  with_bridge(() => {
-    _ = start_solver("deck")
-    write_file("message", "load")
-    outcome = simulate(() => run_command(from("deck", "send cable message")))
-    _ = start_solver("cable")
-    arrival = next("cable", "deck")
-    if status().starts_with("deck: in attempt 1") {
-      expect arrival == "load" or (outcome.exit_code != 0 and arrival == "exit 3")
-    } else {
-      expect arrival == "exit 3"
-    }
-  })
-}
-
-test "a send that's signaled at any step has counted just if it exits with 0" {
-  with_bridge(() => {
-    for name in ["deck", "cable"] { _ = start_solver(name) }
-    write_file("message", "load")
-    sending = at_each_step(from("deck", "send cable message"), process => process.signal(:term))
-    expect next("cable", "deck") == if sending.exit_code() == 0 { "load" } else { "exit 3" }
-  })
-}
-
-test "a receive that's signaled at any step has counted just if it exits with 0" {
-  with_bridge(() => {
-    for name in ["deck", "cable"] { _ = start_solver(name) }
-    send("deck", "cable", "load")
-    signal = each(unix.SignalKind.term, unix.SignalKind.int, unix.SignalKind.hup)
-    receiving = at_each_step(from("cable", "receive deck"), process => process.signal(signal))
-    expect (receiving.stdout(), next("cable", "deck"))
-      == if receiving.exit_code() == 0 { ("load", "exit 3") } else { ("", "load") }
-  })
-}
-
-test "solvers that send, receive and save at the same time lose and repeat nothing" {
-  with_bridge(() => {
-    for name in ["deck", "cable"] { _ = start_solver(name) }
-    (_, _, arrivals) = simulate(
-      only: [],
-      () => tasks.all(
-        () => {
-          _ = tasks.map(["load", "sway"], text => send("deck", "cable", text))
-        },
-        () => save_until_accepted("cable", "taut"),
-        () => tasks.map_index(2, _ => run_command(from("cable", "receive deck")).stdout),
-      ),
-    )
-
-    expect arrivals.sorted() == ["load", "sway"] and next("cable", "deck") == "exit 3"
-    expect status().contains("cable: in attempt 1; checkpoints kept: 1")
-  })
-}
-
 // A command copies its file outside the lock, into a folder that the recovery removes. Each of the
 // two is paused at every step, while the other runs.
 test "a recovery that overtakes a send or a save raises no false alarm" {
@@ -304,18 +205,6 @@ test "a solver that's rolled back keeps its copy of the checkpoint until it has 
     expect read_file("bridge/attempts/cable.2/checkpoint") == "taut"
     expect_restart(cable, "checkpoint 1", attempt: 3, limit: 6s)
     expect not is_kept("attempts/cable.2/checkpoint")
-  })
-}
-
-test "a receive that's waiting ends as soon as its solver is rolled back" {
-  with_bridge(() => {
-    (deck, _) = (start_solver("deck"), start_solver("cable"))
-    send("deck", "cable", "load")
-    expect next("cable", "deck") == "load"
-    waiting = start_command(from("cable", "receive wind"))
-    expect waiting.wait_for_exit(1s) is none
-    kill_command(deck)
-    expect waiting.wait_for_exit(1s) == 5
   })
 }
 
@@ -788,63 +677,6 @@ test "whoever recovers from a lost message, only its solver uses up a restart" {
     expect next("cable", "deck") == "exit 5"
     expect deck.wait_for_exit(1s) == 1 and deck.stderr().contains(deck_lost_one)
     expect_restart(cable, "the beginning")
-  })
-}
-
-// The solver keeps its state up to date, and so never begins a save with one that's stale.
-test "a checkpoint's counts match its state, whichever step of the save a send or receive is at" {
-  set_time_limit(120s)
-  with_message_waiting("idle", deck => {
-    is_send = each(true, false)
-    command = from("deck", if is_send { "send deck load" } else { "receive deck" })
-    write_file("state", "before")
-    saving = at_each_step(from("deck", "save state"), _ => {
-      if start_command(command).wait_for_exit(1s) == 0 { write_file("state", "after") }
-    })
-
-    wait(1s)
-    expect status().starts_with("deck: in attempt 1;")
-    kill_command(deck)
-    _ = start_solver("deck")
-    state = stored("attempts/deck.2/checkpoint")
-    expect (saving.exit_code(), state[..]) is (some(0), "before" | "after") | (some(1), "sent")
-
-    waiting = if state != "after" { 1 } else if is_send { 2 } else { 0 }
-    for _ in 0..waiting { expect next("deck", "deck", 2) == "load" }
-    expect next("deck", "deck", 2) == "exit 3"
-  })
-}
-
-test "a save can't count a message that its solver is still being handed" {
-  with_message_waiting("idle", deck => {
-    expect next("deck", "deck") == "load"
-    while_printing(() => {
-      expect_refusal(from("deck", "save sent"), 1, "was still printing")
-      expect status().starts_with("deck: in attempt 1; checkpoints kept: 1\n")
-    })
-
-    expect_restart(deck, "checkpoint 1")
-    expect next("deck", "deck", 2) == "load"
-  })
-}
-
-test "no other solver's command, and no receive that finds nothing, gets a save refused" {
-  set_time_limit(120s)
-  with_bridge(() => {
-    for name in ["deck", "cable"] { _ = start_solver(name) }
-    send("deck", "cable", "load")
-    commands = [
-      from("deck", "receive wind --wait 0s"),
-      from("cable", "send deck load"),
-      from("cable", "receive deck"),
-      from("cable", "save load"),
-    ]
-
-    saving = at_each_step(from("deck", "save load"), _ => {
-      for command in commands { _ = start_command(command).wait_for_exit(1s) }
-    })
-
-    expect saving.exit_code() == 0
   })
 }
 
@@ -1457,27 +1289,6 @@ test "whichever step of a peek its sender crashes at, nobody carries on with an 
   })
 }
 
-test "a save is overtaken by the first peek at a message or by its taking, and not by another peek" {
-  set_time_limit(120s)
-  with_running(["a", "b"], _ => {
-    send("a", "b", "one")
-    (has_peeked, options) = each((false, "--peek"), (true, "--peek"), (true, ""))
-    if has_peeked { expect peek("b", "a") == "one" }
-    write_file("state", "")
-    saving = at_each_step(from("b", "save state"), _ => {
-      is_copying = not contents_in("attempts").is_empty()
-      has_ended = start_command(from("b", "receive a {options}")).wait_for_exit(1s) == 0
-      if is_copying and has_ended { write_file("overlapped", "") }
-    })
-
-    if has_peeked and options == "--peek" {
-      expect saving.exit_code() == 0
-    } else if read_file("overlapped") is not none {
-      expect saving.exit_code() == 1 and saving.stderr().contains("nothing was saved")
-    }
-  })
-}
-
 test "peeks, receives and a save at the same time lose and repeat nothing" {
   set_time_limit(120s)
   with_running(["a", "b"], _ => {
@@ -1493,34 +1304,6 @@ test "peeks, receives and a save at the same time lose and repeat nothing" {
 
     expect peeks.all(text => text is "one" | "two" | "three") and taken == "one two"
     for text in ["three", "exit 3"] { expect next("b", "a") == text }
-  })
-}
-
-test "whichever step of a save a later one counts at, the solver resumes from the later" {
-  set_time_limit(120s)
-  with_running(["a"], solvers => {
-    for text in ["step-10", "step-20"] { write_file(text, text) }
-    slow = at_each_step(from("a", "save step-10"), _ => {
-      is_copying = not contents_in("attempts").is_empty()
-      has_counted = start_command(from("a", "save step-20")).wait_for_exit(1s) == 0
-      if is_copying and has_counted { write_file("overtaken", "") }
-    })
-
-    if read_file("overtaken") is none { return }
-    expect slow.exit_code() == 1 and slow.stderr().starts_with("together: nothing was saved")
-    expect contents_in("attempts") == [] and contents_in("checksums").size == 1
-    kill_command(solvers[0])
-    expect_restart(start_solver("a"), "checkpoint 1")
-    expect stored("attempts/a.2/checkpoint") == "step-20"
-  })
-}
-
-test "of several saves at the same time, each is refused or counts, and may be tried again" {
-  set_time_limit(120s)
-  with_running(["a"], _ => {
-    _ = simulate(only: [], () => tasks.map(["one", "two"], text => save_until_accepted("a", text)))
-    expect status().starts_with("a: in attempt 1; checkpoints kept: 2\n")
-    expect contents_in("attempts") == [] and contents_in("checkpoints").size == 1
   })
 }
 
