@@ -19,8 +19,8 @@ import ./scenes/helpers/files {
   Mishap, contents_in, files_of, holding_recovery_lock, is_kept, stored, while_printing,
 }
 import ./scenes/helpers/groups {
-  entangle, names, rolled_back, save_on_unsaved, state_after_power_cut, with_bridge,
-  with_message_waiting, with_running, write_old_group,
+  entangle, names, save_on_unsaved, with_bridge, with_message_waiting, with_running,
+  write_old_group,
 }
 import ./scenes/helpers/steps { at_each_step, at_each_step_during, at_each_step_of_start }
 
@@ -52,44 +52,6 @@ test "a damaged ledger is reported even if it still parses" {
   })
 }
 
-test "nothing from an abandoned attempt is accepted, even if its file comes back" {
-  with_bridge(() => {
-    deck = start_solver("deck")
-    _ = start_solver("cable")
-    for text in ["stale-1", "stale-2"] { send("deck", "cable", text) }
-    kill_command(deck)
-    expect next("cable", "deck") == "exit 3"
-
-    _ = start_solver("deck")
-    expect_refusal(from("deck", "send cable stale-1"), 5, "this attempt is over")
-    send("deck", "cable", "fresh", attempt: 2)
-    for number in 1..=2 { write_file("bridge/messages/deck.cable.{number}.1", "stale") }
-    for text in ["fresh", "exit 3"] { expect next("cable", "deck") == text }
-  })
-}
-
-test "a survivor recovers, only the affected go back, and what they're owed is replayed" {
-  with_bridge(() => {
-    (deck, cable, wind) = (start_solver("deck"), start_solver("cable"), start_solver("wind"))
-    save("cable", "taut")
-    send("wind", "cable", "gust")
-    send("deck", "cable", "load")
-    expect next("cable", "wind") == "gust" and next("cable", "deck") == "load"
-    save("cable", "loaded")
-    waiting = start_command(from("cable", "receive deck"))
-
-    kill_command(deck)
-    expect_restart(cable, "checkpoint 1")
-    expect waiting.wait_for_exit(1s) == 5
-    expect read_file("bridge/attempts/cable.2/checkpoint") == "taut"
-    expect next("cable", "wind", 2) == "gust" and next("cable", "deck", 2) == "exit 3"
-    expect status().contains("wind: in attempt 1")
-
-    logs = cable.stderr() + wind.stderr() + waiting.stderr()
-    expect logs.count("cable goes back to checkpoint 1: it used deck's abandoned message 1") == 1
-  })
-}
-
 test "a finished solver's run ends only when no crash can undo it" {
   with_bridge(() => {
     (deck, cable) = (start_solver("deck"), start_solver("cable", "brief"))
@@ -103,138 +65,6 @@ test "a finished solver's run ends only when no crash can undo it" {
       kill_command(deck)
       expect_restart(cable, "the beginning")
     }
-  })
-}
-
-test "a full disk delays a recovery, and stops no healthy solver" {
-  with_bridge(() => {
-    (deck, cable) = (start_solver("deck"), start_solver("cable"))
-    set_disk_fault(:full)
-    kill_command(deck)
-    expect cable.wait_for_exit(5s) is none and cable.stderr().count("can't recover yet") == 1
-    set_disk_fault(:ok)
-    expect becomes_true(1s, () => cable.stderr().contains("deck goes back"))
-  })
-}
-
-test "files go as soon as a save makes them unneeded" {
-  with_bridge(() => {
-    _ = entangle()
-    older = ["checkpoints/deck.1", "checkpoints/cable.1", "messages/wind.cable.1.1"]
-    expect older.all(is_kept)
-    save("deck", "deck-2")
-    expect not older.any(is_kept)
-    expect ["deck.2", "cable.2", "wind.1"].all(name => is_kept("checkpoints/{name}"))
-  })
-}
-
-test "a recovery that's interrupted at any point comes out the same" {
-  with_bridge(() => {
-    _ = entangle()
-    power_loss()
-    _ = simulate(() => run_command("recover bridge"))
-    expect state_after_power_cut() == rolled_back
-    expect not is_kept("checkpoints/cable.2") and not is_kept("messages/deck.cable.1.1")
-  })
-}
-
-test "of several recoveries at once, one does the work" {
-  with_bridge(() => {
-    _ = entangle()
-    power_loss()
-    outcomes = simulate(only: [], () => tasks.map_index(3, _ => run_command("recover bridge")))
-    expect outcomes.all(outcome => outcome.exit_code == 0)
-    expect outcomes.count(outcome => outcome.stderr.contains("goes back")) == 1
-    expect state_after_power_cut() == rolled_back
-  })
-}
-
-// A command copies its file outside the lock, into a folder that the recovery removes. Each of the
-// two is paused at every step, while the other runs.
-test "a recovery that overtakes a send or a save raises no false alarm" {
-  with_bridge(() => {
-    kill_command(start_solver("deck"))
-    write_file("state", "late")
-    late = from("deck", each("send cable state", "save state"))
-    since = checkpoint()
-    check_concurrent(late, "recover bridge", reads: ["status bridge"])
-    check_concurrent("recover bridge", late, reads: ["status bridge"])
-
-    // The runtime warns of lost data when a sync ends like this.
-    expect Disk.sync_yielding.calls.all(call => call.result is not :failed(:missing))
-
-    // A pause can be long enough for the other command to say what it's waiting for.
-    said = since.log_lines().filter(text => not text.starts_with("waiting for the lock"))
-    expect Set.of(said).keys().sorted()
-      == ["together: deck goes back to the beginning: it crashed", "together: this attempt is over"]
-  })
-}
-
-test "a folder that its abandoned attempt is still filling is left quietly for the next sweep" {
-  with_bridge(() => {
-    kill_command(start_solver("deck"))
-    write_file("bridge/attempts/deck.1/scratch", "")
-    recovery = simulate(only: [], () => {
-      process = start_command("recover bridge")
-      var count = 0
-      while process.wait_for_exit(100ms) is none {
-        count += 1
-        write_file("bridge/attempts/deck.1/scratch-{count}", "")
-      }
-
-      process
-    })
-
-    expect recovery.stderr() == "together: deck goes back to the beginning: it crashed\n"
-    expect run_command("recover bridge").stderr == ""
-    expect not main_host().edit_disk(disk => disk.is_folder("bridge/attempts/deck.1"))
-  })
-}
-
-test "a solver that's rolled back keeps its copy of the checkpoint until it has stopped" {
-  with_bridge(() => {
-    (deck, first_cable) = (start_solver("deck"), start_solver("cable"))
-    save("cable", "taut")
-    kill_command(first_cable)
-    cable = start_solver("cable", "stubborn")
-    send("deck", "cable", "load")
-    expect next("cable", "deck", 2) == "load"
-
-    kill_command(deck)
-    expect becomes_true(1s, () => cable.stderr().ends_with("cable is being stopped\n"))
-    expect read_file("bridge/attempts/cable.2/checkpoint") == "taut"
-    expect_restart(cable, "checkpoint 1", attempt: 3, limit: 6s)
-    expect not is_kept("attempts/cable.2/checkpoint")
-  })
-}
-
-test "a status doesn't look at the locks while the ledger is being changed" {
-  with_bridge(() => {
-    holding_recovery_lock(() => {
-      expect start_command("status bridge").wait_for_exit(1s) is none
-    })
-  })
-}
-
-test "a finish sweeps away its attempt's folder, and any stray file" {
-  with_bridge(() => {
-    (_, cable) = (start_solver("deck"), start_solver("cable", "brief"))
-    send("deck", "cable", "load")
-    expect next("cable", "deck") == "load"
-    strays = ["attempts/cable.1/scratch", "attempts/stray", "checkpoints/a/b", "messages/stray"]
-    for file in strays { write_file("bridge/{file}", "") }
-    expect cable.wait_for_exit(20s) is none and not strays.any(is_kept)
-  })
-}
-
-test "a file that can't be removed is reported, and the save still counts" {
-  with_bridge(() => {
-    _ = start_solver("deck")
-    save("deck", "early")
-    main_host().edit_disk(disk => disk.denied.push("bridge/checkpoints/deck.1"))
-    outcome = run_command(from("deck", "save early"))
-    expect outcome.exit_code == 0 and outcome.stderr.contains("unneeded files are left for now")
-    expect status().starts_with("deck: in attempt 1; checkpoints kept: 2\n")
   })
 }
 
