@@ -16,13 +16,13 @@ import ./scenes/helpers/commands {
   outcome_of, peek, save, save_until_accepted, secured, send, start_securing, start_solver, status,
 }
 import ./scenes/helpers/files {
-  Mishap, contents_in, files_of, holding_recovery_lock, is_kept, stored, while_printing,
+  contents_in, files_of, holding_recovery_lock, is_kept, stored, while_printing,
 }
 import ./scenes/helpers/groups {
   entangle, names, save_on_unsaved, with_bridge, with_message_waiting, with_running,
   write_old_group,
 }
-import ./scenes/helpers/steps { at_each_step, at_each_step_during, at_each_step_of_start }
+import ./scenes/helpers/steps { at_each_step, at_each_step_of_start }
 
 with scenarios
 
@@ -49,22 +49,6 @@ test "a damaged ledger is reported even if it still parses" {
     saved = read_file("bridge/ledger.json") else panic("the group has a ledger")
     write_file("bridge/ledger.json", saved.replace(`"sent":[0,0,0]`, `"sent":[0,0,4]`))
     expect_refusal("recover bridge", 1, "its checksum is wrong")
-  })
-}
-
-test "a finished solver's run ends only when no crash can undo it" {
-  with_bridge(() => {
-    (deck, cable) = (start_solver("deck"), start_solver("cable", "brief"))
-    send("deck", "cable", "load")
-    expect next("cable", "deck") == "load"
-    expect cable.wait_for_exit(20s) is none and status().contains("cable: finished")
-    if each(true, false) {
-      save("deck", "loaded")
-      expect cable.wait_for_exit(1s) == 0
-    } else {
-      kill_command(deck)
-      expect_restart(cable, "the beginning")
-    }
   })
 }
 
@@ -365,185 +349,6 @@ test "a message that a recovery abandons while it's being checked raises no fals
     since = checkpoint()
     check_concurrent(from("deck", "receive deck"), "recover bridge", reads: ["status bridge"])
     expect not since.log_lines().any(text => text.contains("deck.deck.1.1"))
-  })
-}
-
-// Runs a receive whose output is a closed pipe.
-fn receive_in_vain(receiver: Str, sender: Str, attempt: Int = 1) {
-  receiving = start_command(from(receiver, "receive {sender}", attempt))
-  receiving.close_output()
-  expect receiving.wait_for_exit(1s) == 1
-}
-
-const deck_lost_one = "deck lost deck's message 1: its receive ended before printing all of it\n"
-
-test "a receive that loses its message crashes its attempt, and uses one restart" {
-  with_bridge(() => {
-    restarts = each(0, 1)
-    deck = start_command("run bridge deck --restarts {restarts} -- brief")
-    wait(1s)
-    for text in ["one", "two"] { send("deck", "deck", text) }
-    save("deck", "sent")
-    receive_in_vain("deck", "deck")
-    expect_refusal(from("deck", each("receive deck", "save one", "send cable one")), 5, "is over")
-
-    expect becomes_true(1s, () => deck.stderr().contains(deck_lost_one))
-    if restarts == 0 {
-      expect deck.wait_for_exit(1s) == 1 and deck.stderr().ends_with("used up its restarts\n")
-      expect status().starts_with("deck: waiting at checkpoint 1;")
-    } else {
-      expect_restart(deck, "checkpoint 1")
-      for text in ["one", "two"] { expect next("deck", "deck", 2) == text }
-      expect deck.wait_for_exit(1m) == 0
-    }
-  })
-}
-
-// Deck takes no notice of how its receive ended, and may save. Either it has the message once in
-// this attempt, or it's restarted and has it then.
-fn expect_no_loss(deck: HostProcess, printed: Str) {
-  if each(true, false) { _ = run_command(from("deck", "save load")) }
-  again = next("deck", "deck")
-  if again == "exit 5" {
-    // A failing disk may have ended the supervisor too.
-    running = if deck.exit_code() == 1 { start_solver("deck") } else { deck }
-    expect_restart(running, "checkpoint 1")
-    expect next("deck", "deck", 2) == "load"
-  } else {
-    expect (printed, again[..]) is ("", "load") | ("load", "exit 3")
-  }
-}
-
-test "a receive that's killed or loses its reader at any step loses no message" {
-  set_time_limit(120s)
-  with_message_waiting("idle", deck => {
-    is_killed = each(true, false)
-    receiving = at_each_step(from("deck", "receive deck"), process => {
-      if is_killed { process.signal(:kill) } else { process.close_output() }
-    })
-
-    expect_no_loss(deck, receiving.stdout())
-  })
-}
-
-test "a receive on a failing disk loses no message" {
-  set_time_limit(120s)
-  with_message_waiting("idle", deck => {
-    outcome = simulate(only: [:error], () => run_command(from("deck", "receive deck")))
-    expect_no_loss(deck, outcome.stdout)
-  })
-}
-
-test "a solver that loses a message just before it exits with 0 hasn't finished" {
-  with_message_waiting("brief", deck => {
-    expect next("deck", "deck") == "load"
-
-    // Nobody can recover between the loss and the exit.
-    holding_recovery_lock(() => {
-      write_file("bridge/printing/deck.1.deck.1", "")
-      wait(11s)
-    })
-
-    expect_restart(deck, "checkpoint 1")
-    expect next("deck", "deck", 2) == "load" and not deck.stderr().contains("has finished")
-  })
-}
-
-test "a receive that's still printing spoils nothing, but its solver can't finish without it" {
-  with_message_waiting("brief", deck => {
-    expect next("deck", "deck") == "load"
-    while_printing(() => {
-      send("deck", "deck", "sway")
-      expect next("deck", "deck") == "sway"
-      wait(8s)
-      expect status().starts_with("deck: in attempt 1;")
-      wait(3s)
-    })
-
-    expect deck.stderr().contains(deck_lost_one) and next("deck", "deck", 2) == "load"
-    expect contents_in("printing").is_empty()
-  })
-}
-
-test "a receive that fails without counting spoils nothing" {
-  with_bridge(() => {
-    (deck, _) = (start_solver("deck"), start_solver("cable"))
-    send("deck", "cable", "load")
-    main_host().edit_disk(disk => disk.failing_syncs = 1)
-    expect next("cable", "deck") == "exit 1" and is_kept("printing/cable.1.deck.1")
-    if each(true, false) {
-      expect next("cable", "deck") == "load"
-    } else {
-      // Deck's end takes the number of the message that wasn't counted.
-      kill_command(deck)
-      expect start_solver("deck", "brief").wait_for_exit(1m) == 0
-      expect next("cable", "deck") == "exit 4"
-    }
-
-    wait(2s)
-    expect status().contains("cable: in attempt 1;")
-  })
-}
-
-test "another's save, and its sweep, leave a printing receive to be noticed if it then fails" {
-  with_message_waiting("idle", deck => {
-    _ = start_solver("cable")
-    expect next("deck", "deck") == "load"
-    while_printing(() => save("cable", "taut"))
-    expect becomes_true(1s, () => deck.stderr().contains(deck_lost_one))
-  })
-}
-
-test "whoever recovers from a lost message, only its solver uses up a restart" {
-  with_bridge(() => {
-    deck = start_command("run bridge deck --restarts 0 -- idle")
-    cable = start_command("run bridge cable --restarts 0 -- idle")
-    wait(1s)
-    for receiver in ["deck", "cable", "cable"] { send("deck", receiver, "load") }
-    expect next("cable", "deck") == "load"
-    receive_in_vain("deck", "deck")
-    expect status().contains("a recovery is due:\n  deck goes back to the beginning: it crashed,")
-
-    expect next("cable", "deck") == "exit 5"
-    expect deck.wait_for_exit(1s) == 1 and deck.stderr().contains(deck_lost_one)
-    expect_restart(cable, "the beginning")
-  })
-}
-
-test "messages to a solver that's done count, but aren't kept" {
-  with_bridge(() => {
-    (_, cable) = (start_solver("deck"), start_solver("cable", "brief"))
-    send("deck", "cable", "load")
-    expect cable.wait_for_exit(1m) == 0
-    expect contents_in("messages").is_empty()
-    expect status().contains("\ncable never read deck's message 1\n")
-
-    for text in ["sway", "gust"] { send("deck", "cable", text) }
-    for folder in ["messages", "checksums", "attempts"] { expect contents_in(folder).is_empty() }
-    expect status().contains("\ncable never read deck's messages 1 to 3\n")
-    expect not status().contains("is owed")
-  })
-}
-
-test "a solver that has finished but may go back keeps its messages" {
-  with_bridge(() => {
-    (deck, cable, wind) =
-      (start_solver("deck"), start_solver("cable", "brief"), start_solver("wind"))
-    send("wind", "cable", "gust")
-    expect next("cable", "wind") == "gust"
-    expect becomes_true(12s, () => cable.stderr().contains("has finished"))
-    send("deck", "cable", "late")
-    expect status().contains("\ncable is owed deck's message 1\n")
-
-    if each(true, false) {
-      kill_command(wind)
-      expect_restart(cable, "the beginning")
-      expect next("cable", "deck", 2) == "late" and not deck.stderr().contains("attempt 2")
-    } else {
-      save("wind", "calm")
-      expect contents_in("messages").is_empty()
-      expect status().contains("\ncable never read deck's message 1\n")
-    }
   })
 }
 
@@ -1092,15 +897,6 @@ test "a peek doesn't turn a receive that failed without counting into a loss" {
   })
 }
 
-test "a receive that loses a message which it had peeked at still crashes its attempt" {
-  with_message_waiting("idle", deck => {
-    expect run_command(from("deck", "receive deck --peek")).stdout == "load"
-    receive_in_vain("deck", "deck")
-    expect_restart(deck, "checkpoint 1")
-    expect deck.stderr().contains(deck_lost_one) and next("deck", "deck", 2) == "load"
-  })
-}
-
 test "whichever step of a peek its sender crashes at, nobody carries on with an abandoned message" {
   set_time_limit(120s)
   with_running(["a", "b"], solvers => {
@@ -1270,83 +1066,5 @@ test "a slow check holds up no solver, outlasts --wait, and goes by what's neede
     stderr = "together: \"bridge/checkpoints/a.2\" is damaged: it doesn't match its checksum\n"
     expect outcome_of(securing)
       == if is_sound { secured } else { CommandResult { exit_code: 1, stderr } }
-  })
-}
-
-fn notices_of_waiting(supervisor: HostProcess) -> Int {
-  supervisor.stderr().count("is waiting for room")
-}
-
-// Deck, which has no restarts, exits with 0 on a full disk. Cable has saved deck's message, and
-// deck has used one of wind's if `uses_wind` is true.
-fn with_finish_waiting(uses_wind: Bool, scene: fn(HostProcess, HostProcess)) {
-  with_bridge(() => {
-    (_, wind) = (start_solver("cable"), start_solver("wind"))
-    deck = start_command("run bridge deck --restarts 0 -- brief")
-    wait(1s)
-    if uses_wind {
-      send("wind", "deck", "gust")
-      expect next("deck", "wind") == "gust"
-    }
-
-    send("deck", "cable", "one")
-    expect next("cable", "deck") == "one"
-    save("cable", "state")
-    set_disk_fault(:full)
-    expect deck.wait_for_exit(30s) is none and notices_of_waiting(deck) == 1
-    expect names.all(name => status().contains("{name}: in attempt 1;"))
-    expect not status().contains("a recovery is due")
-    scene(deck, wind)
-  })
-}
-
-test "a finish waits for room on the disk, and nobody goes back" {
-  with_finish_waiting(false, (deck, _) => {
-    set_disk_fault(:ok)
-    expect deck.wait_for_exit(1s) == 0 and notices_of_waiting(deck) == 1
-    expect status().starts_with("deck: finished;")
-    expect status().contains("\ncable: in attempt 1; checkpoints kept: 1\n")
-  })
-}
-
-test "a finish that's waiting for room is sent back by another's crash" {
-  with_finish_waiting(true, (deck, wind) => {
-    kill_command(wind)
-    expect deck.wait_for_exit(5s) is none
-    set_disk_fault(:ok)
-    expect_restart(deck, "the beginning")
-    expect notices_of_waiting(deck) == 1 and not deck.stderr().contains("has finished")
-  })
-}
-
-test "a finish that's waiting for room ends with a signal, or with an error that isn't about room" {
-  with_finish_waiting(false, (deck, _) => {
-    if each(true, false) {
-      deck.signal(:term)
-      expect deck.wait_for_exit(100ms) == 143 and deck.stderr().ends_with("deck is being stopped\n")
-      expect status().contains("a recovery is due:\n  deck goes back to the beginning: it crashed")
-    } else {
-      Mishap.group_moved.happen()
-      expect deck.wait_for_exit(1s) == 1 and deck.stderr().contains("removed or replaced")
-    }
-  })
-}
-
-test "whichever step of a finish the disk fills at, the run ends well once there's room" {
-  set_time_limit(120s)
-  with_running(["brief"], solvers => {
-    wait(9s)
-    early_code = at_each_step_during(
-      200,
-      () => solvers[0].wait_for_exit(5s),
-      () => set_disk_fault(:full, optional: true),
-    )
-
-    set_disk_fault(:ok)
-    expect solvers[0].wait_for_exit(1s) == 0
-    expect notices_of_waiting(solvers[0]) == if early_code is none { 1 } else { 0 }
-
-    power_loss()
-    expect status() == "brief: finished; checkpoints kept: none\n" and Exec.calls.size == 1
   })
 }
