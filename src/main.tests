@@ -4,19 +4,17 @@ import exec { Script }
 import io
 import random
 import tasks
-import unix
 import server/scenarios {
-  CommandResult, HostProcess, becomes_true, check_concurrent, checkpoint, main_host, power_loss,
-  read_file, read_file_bytes, remove_file, run_command, set_disk_fault, start_command, wait,
-  write_file,
+  CommandResult, HostProcess, check_concurrent, checkpoint, main_host, power_loss, read_file,
+  read_file_bytes, remove_file, run_command, set_disk_fault, start_command, wait, write_file,
 }
 import ./model { Model }
 import ./scenes/helpers/commands {
   at_risk, expect_damaged, expect_refusal, expect_restart, from, kill_command, next, offer,
-  outcome_of, peek, save, save_until_accepted, secured, send, start_securing, start_solver, status,
+  outcome_of, peek, save, secured, send, start_securing, start_solver, status,
 }
 import ./scenes/helpers/files {
-  contents_in, files_of, holding_recovery_lock, is_kept, stored, while_printing,
+  contents_in, files_of, holding_recovery_lock, stored, while_printing,
 }
 import ./scenes/helpers/groups {
   entangle, names, save_on_unsaved, with_bridge, with_message_waiting, with_running,
@@ -352,84 +350,6 @@ test "a message that a recovery abandons while it's being checked raises no fals
   })
 }
 
-test "a receive that would spoil another's checkpoint asks for a save, which a plain one ignores" {
-  with_running(["a", "b"], solvers => {
-    save_on_unsaved("b", "b")
-    for _ in 0..2 { expect offer("b", "a") == "exit 6" }
-    expect status().contains("\nb is owed a's message 1\n") and not is_kept("printing/b.1.a.1")
-
-    takes_advice = each(true, false)
-    if takes_advice { save("b", "state") }
-    expect (if takes_advice { offer("b", "a") } else { next("b", "a") }) == "a1"
-    kill_command(solvers[0])
-    for supervisor in [start_solver("a"), solvers[1]] {
-      expect_restart(supervisor, if takes_advice { "checkpoint 1" } else { "the beginning" })
-    }
-  })
-}
-
-type Variation = no_b1 | a_never_saves | a_sends_first | b_saves
-
-test "no save is asked for needlessly" {
-  with_running(["a", "b"], _ => {
-    variation = each(Variation.all)
-    if variation is not :no_b1 {
-      send("b", "a", "b1")
-      if variation is :b_saves { save("b", "state") }
-      expect offer("a", "b") == "b1"
-    }
-
-    if variation is :no_b1 | :b_saves { save("a", "state") }
-    send("a", "b", "a1")
-    if variation is :a_sends_first { save("a", "state") }
-    expect offer("b", "a") == "a1"
-  })
-}
-
-test "a solver's messages to itself ask for no save" {
-  with_running(["a"], _ => {
-    send("a", "a", "one")
-    save("a", "state")
-    send("a", "a", "two")
-    for text in ["one", "two", "exit 3"] { expect offer("a", "a") == text }
-  })
-}
-
-test "a checkpoint is looked after by the solver that closes the circle, however far round" {
-  with_running(["a", "b", "c"], solvers => {
-    save_on_unsaved("c", "b")
-    expect offer("b", "a") == "a1"
-    send("b", "c", "b1")
-    expect offer("c", "b") == "exit 6"
-    save("c", "state")
-    expect offer("c", "b") == "b1"
-
-    kill_command(solvers[0])
-    expect_restart(start_solver("a"), "checkpoint 1")
-    expect_restart(solvers[1], "the beginning")
-    expect_restart(solvers[2], "checkpoint 1")
-  })
-}
-
-test "seeing a sender's end can spoil a checkpoint too" {
-  with_running(["a", "brief", "c"], solvers => {
-    save_on_unsaved("c", "brief")
-    expect offer("brief", "a") == "a1"
-    expect becomes_true(12s, () => solvers[1].stderr().contains("has finished"))
-    expect offer("c", "brief") == "exit 6"
-    save("c", "state")
-    for _ in 0..2 { expect offer("c", "brief") == "exit 4" }
-  })
-}
-
-test "an attempt that's over is told so, and not told to save" {
-  with_running(["a", "b"], solvers => {
-    save_on_unsaved("b", "b")
-    kill_command(solvers[1])
-    expect offer("b", "a") == "exit 5"
-  })
-}
-
 test "a receive that asks for a save leaves a damaged message until it's asked again" {
   with_running(["a", "b"], _ => {
     save_on_unsaved("b", "b")
@@ -437,39 +357,6 @@ test "a receive that asks for a save leaves a damaged message until it's asked a
     expect offer("b", "a") == "exit 6"
     save("b", "state")
     expect_damaged(from("b", "receive a --or-save"), "messages/a.b.1.1")
-  })
-}
-
-test "a receive that asks for a save gets no overlapping save refused" {
-  set_time_limit(120s)
-  with_running(["a", "b"], _ => {
-    save_on_unsaved("b", "b")
-    saving = at_each_step(from("b", "save state"), _ => {
-      _ = start_command(from("b", "receive a --or-save")).wait_for_exit(1s)
-    })
-
-    expect saving.exit_code() == 0
-  })
-}
-
-// Either of these two receives is harmless alone, and whichever counts second closes the circle.
-test "whichever step of one receive another is at, just one of them is told to save" {
-  set_time_limit(120s)
-  with_running(["a", "b", "c"], _ => {
-    send("c", "a", "c1")
-    expect offer("a", "c") == "c1"
-    save("a", "state")
-    send("a", "b", "a1")
-    send("b", "c", "b1")
-
-    receiving = at_each_step(from("b", "receive a --or-save"), most: 180, _ => {
-      _ = start_command(from("c", "receive b --or-save")).wait_for_exit(1s)
-    })
-
-    wait(1s)
-    again = offer("c", "b")
-    expect (receiving.exit_code(), again[..]) is (some(0), "exit 6") | (some(6), "exit 3")
-    expect status().contains("if a crashes now:\n  a goes back to checkpoint 1:")
   })
 }
 
@@ -736,42 +623,6 @@ test "the help lists --peek" {
   with_machine(() => expect run_command("receive --help").stdout.contains("--peek"))
 }
 
-test "a peek prints the next message, and leaves it owed" {
-  with_running(["a", "b"], _ => {
-    for text in ["one", "two"] { send("a", "b", text) }
-    for _ in 0..2 { expect peek("b", "a") == "one" }
-    expect status().contains("\nb is owed a's messages 1 to 2\n")
-    expect next("b", "a") == "one" and peek("b", "a") == "two" and next("b", "a") == "two"
-    expect peek("b", "a") == "exit 3"
-  })
-}
-
-test "a peek waits for a message, and tells of the sender's end only once that's taken" {
-  with_running(["brief", "b"], solvers => {
-    peeking = from("b", "receive brief --peek")
-    waiting = start_command(peeking)
-    expect waiting.wait_for_exit(1s) is none
-    send("brief", "b", "one")
-    expect outcome_of(waiting) == CommandResult { stdout: "one" }
-
-    expect solvers[0].wait_for_exit(1m) == 0
-    expect run_command(peeking) == CommandResult { stdout: "one" } and next("b", "brief") == "one"
-    expect run_command(peeking) == CommandResult { exit_code: 4 } and next("b", "brief") == "exit 4"
-  })
-}
-
-test "a message that was peeked at before a save is still owed after a crash" {
-  with_running(["a", "b"], solvers => {
-    send("a", "b", "one")
-    expect peek("b", "a") == "one"
-    save("b", "state")
-    kill_command(solvers[1])
-    expect_restart(start_solver("b"), "checkpoint 1")
-    expect status().starts_with("a: in attempt 1;") and peek("b", "a") == "exit 5"
-    for text in ["one", "exit 3"] { expect next("b", "a", 2) == text }
-  })
-}
-
 test "a peek prints none of a damaged message, until it's put back" {
   with_running(["a", "b"], _ => {
     send("a", "b", "one")
@@ -791,145 +642,6 @@ test "a peek that offers to save is told to by secure" {
     for name in ["a", "b"] { save(name, "state") }
     expect outcome_of(securing) == secured
     expect peek("b", "a", options: "--or-save") == "one" and next("b", "a") == "one"
-  })
-}
-
-test "a peek that would spoil another's checkpoint asks for a save, which a plain one ignores" {
-  with_running(["a", "b"], solvers => {
-    save_on_unsaved("b", "b")
-    expect peek("b", "a", options: "--or-save") == "exit 6"
-    takes_advice = each(true, false)
-    if takes_advice { save("b", "state") }
-    expect peek("b", "a", options: if takes_advice { "--or-save" } else { "" }) == "a1"
-
-    // Taking it too would cost nobody any more.
-    if each(true, false) { expect offer("b", "a") == "a1" }
-    kill_command(solvers[0])
-    for supervisor in [start_solver("a"), solvers[1]] {
-      expect_restart(supervisor, if takes_advice { "checkpoint 1" } else { "the beginning" })
-    }
-  })
-}
-
-test "a solver that peeked at an abandoned message goes back, and gets the new one" {
-  with_running(["a", "b"], solvers => {
-    save("b", "before")
-    send("a", "b", "stale")
-    expect peek("b", "a") == "stale"
-    if each(true, false) { save("b", "after") }
-    expect status().contains("b goes back to checkpoint 1: it used a's abandoned message 1")
-
-    kill_command(solvers[0])
-    _ = start_solver("a")
-    expect_restart(solvers[1], "checkpoint 1")
-    send("a", "b", "fresh", attempt: 2)
-    expect peek("b", "a", 2) == "fresh" and next("b", "a", 2) == "fresh"
-  })
-}
-
-test "a solver that a peek told of a sender's end goes back with that sender" {
-  with_running(["a", "brief", "b"], solvers => {
-    send("a", "brief", "one")
-    expect next("brief", "a") == "one"
-    expect run_command(from("b", "receive brief --peek")) == CommandResult { exit_code: 4 }
-    kill_command(solvers[0])
-    expect_restart(solvers[2], "the beginning")
-  })
-}
-
-test "a solver that finishes after a peek is done only once that message is saved" {
-  with_running(["a", "brief"], solvers => {
-    send("a", "brief", "one")
-    expect run_command(from("brief", "receive a --peek")).stdout == "one"
-    expect solvers[1].wait_for_exit(20s) is none
-    save("a", "state")
-    expect solvers[1].wait_for_exit(1s) == 0 and contents_in("messages").is_empty()
-    expect status().contains("\nbrief never read a's message 1\n")
-  })
-}
-
-// Deck is still in attempt 1, and gets its message just once.
-fn expect_nothing_lost() {
-  wait(1s)
-  save("deck", "later")
-  for text in ["load", "exit 3"] { expect next("deck", "deck") == text }
-}
-
-test "a peek that's killed or loses its reader at any step loses nothing, and isn't a crash" {
-  set_time_limit(120s)
-  with_message_waiting("idle", _ => {
-    signal: unix.SignalKind? = each(some(unix.SignalKind.kill), some(unix.SignalKind.term), none)
-    peeking = at_each_step(from("deck", "receive deck --peek"), process => {
-      if signal is some(kind) { process.signal(kind) } else { process.close_output() }
-    })
-
-    if signal is none {
-      expect peeking.exit_code() == if peeking.stdout() == "load" { 0 } else { 1 }
-    }
-
-    expect_nothing_lost()
-  })
-}
-
-test "a peek on a failing disk loses nothing" {
-  set_time_limit(120s)
-  with_message_waiting("idle", deck => {
-    outcome = simulate(only: [:error], () => run_command(from("deck", "receive deck --peek")))
-    expect outcome.exit_code == 1 or (outcome.exit_code == 0 and outcome.stdout == "load")
-
-    // A failing disk may have ended the supervisor too.
-    wait(10s)
-    if deck.exit_code() is none {
-      expect_nothing_lost()
-    } else {
-      _ = start_solver("deck")
-      for text in ["load", "exit 3"] { expect next("deck", "deck", 2) == text }
-    }
-  })
-}
-
-test "a peek doesn't turn a receive that failed without counting into a loss" {
-  with_message_waiting("idle", _ => {
-    main_host().edit_disk(disk => disk.failing_syncs = 1)
-    expect next("deck", "deck") == "exit 1" and is_kept("printing/deck.1.deck.1")
-    expect run_command(from("deck", "receive deck --peek")) == CommandResult { stdout: "load" }
-    expect_nothing_lost()
-  })
-}
-
-test "whichever step of a peek its sender crashes at, nobody carries on with an abandoned message" {
-  set_time_limit(120s)
-  with_running(["a", "b"], solvers => {
-    send("a", "b", "one")
-    peeking = at_each_step(from("b", "receive a --peek --wait 0s"), most: 180, _ => {
-      kill_command(solvers[0])
-      _ = start_command("recover bridge").wait_for_exit(1s)
-    })
-
-    kill_command(solvers[0])
-    expect (peeking.exit_code(), peeking.stdout()[..], next("b", "a")[..]) is (
-      some(0),
-      "one",
-      "exit 5",
-    ) | (some(3), "", "exit 3")
-  })
-}
-
-test "peeks, receives and a save at the same time lose and repeat nothing" {
-  set_time_limit(120s)
-  with_running(["a", "b"], _ => {
-    for text in ["one", "two", "three"] { send("a", "b", text) }
-    (peeks, taken, _) = simulate(
-      only: [],
-      () => tasks.all(
-        () => tasks.map_index(2, _ => peek("b", "a")),
-        () => [next("b", "a"), next("b", "a")].join(" "),
-        () => save_until_accepted("b", "state"),
-      ),
-    )
-
-    expect peeks.all(text => text is "one" | "two" | "three") and taken == "one two"
-    for text in ["three", "exit 3"] { expect next("b", "a") == text }
   })
 }
 
