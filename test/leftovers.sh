@@ -1,31 +1,27 @@
 #!/bin/bash
 # Real solvers that exit while processes of theirs are still running.
 set -eu
+. "$(dirname "$0")/helpers.sh"
 
-fail() { echo "$group: $1"; cat "$group.log"; exit 1; }
 now() { date +%s%3N; }
 is_gone() { flock --nonblock "$group.held" true; }
-has_warned() { grep -q 'that it left running were killed' "$group.log"; }
-status_has() { "$PROGRAM" status "$group" | grep -qx "$1"; }
-
-wait_for_file() { timeout 60 sh -c 'until [ -e "$0" ]; do sleep 0.1; done' "$1"; }
+has_warned() { grep -q 'that it left running were killed' log; }
 
 # Runs a bash script as the only solver of a new group, whose name it gets as $0.
 try() {
   group=$1 code=0
   "$PROGRAM" init "$group" a
   began=$(now)
-  timeout 100 "$PROGRAM" run "$group" a --restarts 0 -- bash -c "$2" "$group" 2> "$group.log" ||
-    code=$?
+  timeout 100 "$PROGRAM" run "$group" a --restarts 0 -- bash -c "$2" "$group" 2> log || code=$?
   took=$(($(now) - began))
 }
 
 # What's left ends by itself, and `run` waits for just that.
 expect_result() {
   try "$@"
-  [ "$code" = 0 ] && ! has_warned || fail "run warned, or exited with $code"
-  [ "$(tail -n 1 "$group.out")" = result ] || fail 'the result was lost'
-  ((took < 4500)) || fail "it took $took ms"
+  [ "$code" = 0 ] && ! has_warned || fail "$group: run warned, or exited with $code"
+  [ "$(tail -n 1 "$group.out")" = result ] || fail "$group: the result was lost"
+  ((took < 4500)) || fail "$group: it took $took ms"
 }
 
 expect_result piped 'exec > >(sleep 1; cat > $0.out); echo result'
@@ -43,19 +39,21 @@ expect_result sending '{
 
 # What doesn't end is killed after 5 s, however the solver ended.
 try endless 'flock $0.held sleep 60 & exit 0'
-[ "$code" = 0 ] && has_warned && is_gone && status_has 'a: finished;.*' || fail "it exited with $code"
-((5000 <= took && took < 9000)) || fail "it took $took ms"
+[ "$code" = 0 ] && has_warned && is_gone && status_has "$group" 'a: finished;.*' ||
+  fail "$group: it exited with $code"
+((5000 <= took && took < 9000)) || fail "$group: it took $took ms"
 
 try crashed 'flock $0.held sleep 60 & exit 1'
-[ "$code" = 1 ] && is_gone && status_has 'a: waiting at the beginning;.*' || fail "it exited with $code"
-((took < 9000)) || fail "it took $took ms"
+[ "$code" = 1 ] && is_gone && status_has "$group" 'a: waiting at the beginning;.*' ||
+  fail "$group: it exited with $code"
+((took < 9000)) || fail "$group: it took $took ms"
 
 # Starts a solver that leaves a process running, and then does $2.
 start() {
   group=$1
   "$PROGRAM" init "$group" a
   "$PROGRAM" run "$group" a -- sh -c 'flock $0.held sh -c ": > $0.ready; sleep 60" & '"$2" "$group" \
-    2> "$group.log" &
+    2> log &
   wait_for_file "$group.ready"
 }
 
@@ -64,13 +62,14 @@ start signaled 'exit 0'
 kill $!
 code=0
 wait $! || code=$?
-[ "$code" = 143 ] && is_gone && status_has 'a recovery is due:' || fail "it exited with $code"
+[ "$code" = 143 ] && is_gone && status_has "$group" 'a recovery is due:' ||
+  fail "$group: it exited with $code"
 
 # A run that's killed leaves nothing to hold up the next one.
 for ending in wait exit; do
   start "killed-$ending" $ending
   kill -9 $!
-  "$PROGRAM" run "$group" a --restarts 0 -- flock --nonblock "$group.held" true 2> "$group.log" ||
-    fail 'the next run failed'
-  grep -q 'a starts attempt 2' "$group.log" || fail 'there was no attempt 2'
+  "$PROGRAM" run "$group" a --restarts 0 -- flock --nonblock "$group.held" true 2> log ||
+    fail "$group: the next run failed"
+  grep -q 'a starts attempt 2' log || fail "$group: there was no attempt 2"
 done

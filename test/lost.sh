@@ -1,6 +1,7 @@
 #!/bin/sh
 # Real receives that end before they've printed their message, in solvers that take no notice.
 set -eu
+. "$(dirname "$0")/helpers.sh"
 
 printf one > one
 printf two > two
@@ -27,8 +28,6 @@ try() {
   timeout 100 "$PROGRAM" run group a --restarts "$1" -- sh solver "$2" "$3" > out 2> log || code=$?
 }
 
-fail() { echo "$1"; cat log; exit 1; }
-
 expect_replay() {
   try 1 "$1" "$2"
   [ "$code" = 0 ] || fail "$2: run exited with $code"
@@ -39,7 +38,7 @@ expect_replay() {
 
   try 0 "$1" "$2"
   [ "$code" = 1 ] || fail "$2: with no restarts, run exited with $code"
-  "$PROGRAM" status group | grep -q 'a: waiting at checkpoint 1;'
+  status_has group 'a: waiting at checkpoint 1;.*'
 }
 
 # This starts a receive, and returns once it's blocked on a pipe, which is left open as 4.

@@ -1,6 +1,7 @@
 #!/bin/sh
 # Real peeks at a large message that end before they've printed it, in a solver with no restarts.
 set -eu
+. "$(dirname "$0")/helpers.sh"
 
 { echo 'time 40'; head -c 3000000 /dev/urandom; } > large
 mkfifo pipe
@@ -40,7 +41,7 @@ END
 
 "$PROGRAM" init group a b
 timeout 100 "$PROGRAM" run group a -- sh -ec '"$PROGRAM" send b large; "$PROGRAM" send b large'
-timeout 100 "$PROGRAM" run group b --restarts 0 -- sh solver 2> log || { cat log; exit 1; }
+timeout 100 "$PROGRAM" run group b --restarts 0 -- sh solver 2> log || fail "b's run failed"
 cmp peeked large
 cmp received large
-"$PROGRAM" status group | grep -qx "b never read a's message 2"
+status_has group "b never read a's message 2"

@@ -1,23 +1,21 @@
 #!/bin/sh
 # Runs the ring of examples/offering.sh, in which deck crashes in round 495 of 500.
 set -eu
-tests=$(dirname "$0")
+. "$(dirname "$0")/helpers.sh"
 
 # README.md shows the script that's run here.
 sed -n '/^set -eu/,$p' "$tests/../examples/offering.sh" > shown
 sed -n '/^    set -eu/,/^[A-Z]/p' "$tests/../README.md" | head -n -2 | sed 's/^    //' | diff shown -
 
 # The solvers' `together` notes each save that counts.
-mkdir commands
-cat > commands/together <<'END'
+mkdir noting
+cat > noting/together <<'END'
 #!/bin/sh
 if [ "$1" != save ]; then exec "$PROGRAM" "$@"; fi
 "$PROGRAM" "$@" && echo "$TOGETHER_SOLVER $TOGETHER_ATTEMPT $(cat "$2")" >> saves
 END
-chmod +x commands/together
-PATH=$PWD/commands:$PATH
-
-fail() { echo "$1"; cat log; exit 1; }
+chmod +x noting/together
+PATH=$PWD/noting:$PATH
 
 # ring DECK CABLE WIND, with how often each saves.
 ring() {

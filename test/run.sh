@@ -1,36 +1,9 @@
 #!/bin/sh
 # Tests the output and exit codes of the built program, $PROGRAM. It runs in an empty folder.
 set -eu
+. "$(dirname "$0")/helpers.sh"
 
-# Runs a command, saves what it prints in the files out and err, and checks its exit code.
-expect_exit() {
-  expected_code=$1
-  shift
-  code=0
-  "$@" > out 2> err || code=$?
-  if [ "$code" != "$expected_code" ]; then
-    echo "$*: expected exit code $expected_code, but got $code: $(cat err)"
-    exit 1
-  fi
-}
-
-expect_text() {
-  grep -qF -- "$2" "$1" || { echo "expected '$2' in $1, but got: $(cat "$1")"; exit 1; }
-}
-
-wait_for_file() {
-  for _ in $(seq 600); do
-    if [ -e "$1" ]; then return; fi
-    sleep 0.1
-  done
-  echo "$1 never appeared"
-  exit 1
-}
-
-mkdir commands
-ln -s "$PROGRAM" commands/together
-PATH=$PWD/commands:$PATH
-example=$(dirname "$0")/../examples/solver.sh
+example=$tests/../examples/solver.sh
 
 # README.md's example gets the answers that it would have got with no crash.
 # Deck crashes three rounds after it saved, so cable has always used a message that's then lost.
@@ -55,7 +28,7 @@ expect_text log 'cable starts attempt 2 from checkpoint 4'
 expect_text log 'wind starts attempt 2 from checkpoint 2'
 
 # It says nothing but what a sound recovery should, and leaves no file behind.
-if grep -vxEf "$(dirname "$0")/news.patterns" log; then exit 1; fi
+if grep -vxEf "$tests/news.patterns" log; then exit 1; fi
 rmdir bridge/attempts bridge/checkpoints bridge/checksums bridge/messages bridge/printing
 
 # Large and empty files come through unchanged, from any working folder. A pipe is refused.

@@ -1,18 +1,7 @@
 #!/bin/sh
 # Secures real solvers: a busy ring that's then killed, and a pair under a suspended `secure`.
 set -eu
-
-fail() { echo "$1"; cat log; exit 1; }
-
-eventually() {
-  for _ in $(seq 600); do
-    if "$@"; then return; fi
-    sleep 0.1
-  done
-  fail "this never came true: $*"
-}
-
-status_has() { "$PROGRAM" status "$1" | grep -qx "$2"; }
+. "$(dirname "$0")/helpers.sh"
 
 # This solver saves only when it's told to. It lists the rounds that it has done.
 cat > solver <<'END'
