@@ -38,3 +38,11 @@ expect_exit() {
 
 # expect_text FILE TEXT
 expect_text() { grep -qF -- "$2" "$1" || fail "expected '$2' in $1, but got: $(cat "$1")"; }
+
+# Runs the function of this name in an empty folder and a shell of its own, so that it can't come to
+# depend on another.
+scene() {
+  echo "scene: $1"
+  mkdir "$1"
+  (cd "$1"; "$1")
+}
