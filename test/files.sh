@@ -20,6 +20,19 @@ large_and_empty_files() {
   cmp out elsewhere/large
 }
 
+# Two of the longest names fit in the name of each file that a group makes.
+longest_names() {
+  first=$(printf 'a%.0s' $(seq 100))
+  second=$(printf 'b%.0s' $(seq 100))
+  echo one > message
+  together init group "$first" "$second"
+  expect_exit 0 together run group "$first" -- together send "$second" message
+  expect_exit 0 together run group "$second" -- sh -ec '
+    together save message; together receive "$0"' "$first"
+  cmp out message
+  expect_exit 2 together init other "${first}a"
+}
+
 # A message or a checkpoint that has gone missing is reported, and not skipped.
 missing_files() {
   echo work > state
@@ -34,4 +47,5 @@ missing_files() {
 }
 
 scene large_and_empty_files
+scene longest_names
 scene missing_files

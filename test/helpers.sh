@@ -12,6 +12,9 @@ fail() {
   exit 1
 }
 
+# The time in milliseconds.
+now() { date +%s%3N; }
+
 # Tries a command until it succeeds, for about a minute.
 eventually() {
   for _ in $(seq 600); do

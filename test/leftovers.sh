@@ -3,7 +3,6 @@
 set -eu
 . "$(dirname "$0")/helpers.sh"
 
-now() { date +%s%3N; }
 is_gone() { flock --nonblock "$group.held" true; }
 has_warned() { grep -q 'that it left running were killed' log; }
 

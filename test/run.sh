@@ -3,6 +3,47 @@
 set -eu
 . "$(dirname "$0")/helpers.sh"
 
+# A solver is restarted three times, unless --restarts says otherwise.
+default_restarts() {
+  together init group a
+  expect_exit 1 together run group a -- sh -c 'echo "$TOGETHER_ATTEMPT"; exit 9'
+  seq 4 | diff - out
+  expect_text err 'a has used up its restarts'
+}
+
+# Whatever a solver does to its copy of the checkpoint, the next attempt gets a sound one.
+spoiled_copy() {
+  echo good > state
+  together init group a
+  expect_exit 0 together run group a -- sh -ec '
+    if [ "$TOGETHER_ATTEMPT" = 1 ]; then together save state; exit 1; fi
+    echo "$TOGETHER_ATTEMPT $(cat "$TOGETHER_CHECKPOINT")"
+    case $TOGETHER_ATTEMPT in
+      2) echo bad > "$TOGETHER_CHECKPOINT"; exit 1 ;;
+      3) mv "$TOGETHER_CHECKPOINT" moved; exit 1 ;;
+    esac'
+  printf '%s good\n' 2 3 4 | diff - out
+  for attempt in 3 4; do expect_text err "a starts attempt $attempt from checkpoint 1"; done
+}
+
+# A solver that closes its copy of its lock hasn't crashed.
+closed_lock() {
+  together init group a
+  expect_exit 0 together run group a --restarts 0 -- sh -ec '
+    exec 3<&-
+    sleep 1
+    together status group'
+  expect_text out 'a: in attempt 1;'
+  if grep 'a recovery is due' out; then exit 1; fi
+}
+
+# A solver doesn't get its supervisor's standard input.
+no_input() {
+  together init group a
+  echo word | expect_exit 0 together run group a -- cat
+  [ ! -s out ] || fail "the solver read $(cat out)"
+}
+
 # A program that can't be started is an error.
 missing_program() {
   together init typo deck
@@ -50,6 +91,10 @@ finish_without_room() {
   test "$(grep -c 'waiting for room' log)" = 1
 }
 
+scene default_restarts
+scene spoiled_copy
+scene closed_lock
+scene no_input
 scene missing_program
 scene unread_report
 scene finish_without_room

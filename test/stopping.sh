@@ -55,6 +55,26 @@ save_on_signal() {
   cmp out large
 }
 
+# A second SIGINT doesn't wait for a solver that ignores SIGTERM. The shell would have a background
+# command ignore SIGINT, which env undoes.
+second_interrupt() {
+  together init group a
+  env --default-signal=INT together run group a -- sh -c '
+    trap "" TERM
+    flock held sh -c ": > ready; sleep 60"' 2> log &
+  wait_for_file ready
+  kill -INT $!
+  sleep 1
+  status_has group 'if a crashes now:' || fail 'the first SIGINT ended the run'
+
+  began=$(now)
+  kill -INT $!
+  expect_exit 130 wait $!
+  [ $(($(now) - began)) -lt 1000 ] || fail 'the second SIGINT did not end the run at once'
+  expect_exit 0 timeout 1 sh -c 'flock held flock group/alive/a true'
+  status_has group 'a recovery is due:' || fail 'no recovery is due'
+}
+
 # A supervisor's standard error may be a full pipe, and its solver still gets the signal.
 full_pipe() {
   together init muted deck
@@ -113,6 +133,7 @@ stubborn_solver() {
 scene killed_run
 scene exit_on_signal
 scene save_on_signal
+scene second_interrupt
 scene full_pipe
 scene failing_run
 scene stubborn_solver

@@ -9,7 +9,7 @@ import ./helpers/commands {
   at_risk, expect_damaged, expect_refusal, expect_restart, from, kill_command, next, offer,
   outcome_of, peek, save, secured, send, start_securing, start_solver, status,
 }
-import ./helpers/files { stored }
+import ./helpers/files { files_of, stored }
 import ./helpers/groups {
   save_on_unsaved, with_bridge, with_message_waiting, with_running, write_old_group,
 }
@@ -86,6 +86,19 @@ test "a damaged message is neither printed nor counted, until it's put back" {
 
     write_file("bridge/{first}", sound)
     for text in ["load-1250", "load-7250", "", "exit 3"] { expect next("deck", "deck") == text }
+  })
+}
+
+test "a message whose checksum is lost is damaged, until an empty file of that name is put back" {
+  with_running(["a", "b"], _ => {
+    send("a", "b", "one")
+    [entry] = files_of("bridge").keys().filter(file => file.starts_with("checksums/"))
+      else panic("the message has one entry")
+    remove_file("bridge/{entry}")
+    expect_damaged(from("b", "receive a"), "messages/a.b.1.1")
+
+    write_file("bridge/{entry}", "")
+    expect next("b", "a") == "one" and status().contains("\nb: in attempt 1;")
   })
 }
 

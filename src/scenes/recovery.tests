@@ -1,14 +1,14 @@
 // Going back after a crash.
 import tasks
 import server/scenarios {
-  becomes_true, check_concurrent, checkpoint, power_loss, read_file, run_command, set_disk_fault,
-  start_command, write_file,
+  CommandResult, becomes_true, check_concurrent, checkpoint, power_loss, read_file, run_command,
+  set_disk_fault, start_command, write_file,
 }
 import ./helpers/commands {
   expect_refusal, expect_restart, from, kill_command, next, save, send, start_solver, status,
 }
 import ./helpers/files { holding_recovery_lock, is_kept }
-import ./helpers/groups { entangle, rolled_back, state_after_power_cut, with_bridge }
+import ./helpers/groups { entangle, rolled_back, state_after_power_cut, with_bridge, with_group }
 
 with scenarios
 
@@ -100,6 +100,22 @@ test "a recovery that overtakes a send or a save raises no false alarm" {
     said = since.log_lines().filter(text => not text.starts_with("waiting for the lock"))
     expect Set.of(said).keys().sorted()
       == ["together: deck goes back to the beginning: it crashed", "together: this attempt is over"]
+  })
+}
+
+test "a status follows a crash through a solver that has finished, to one that saw it finish" {
+  with_group(["a", "b", "c"], () => {
+    _ = (start_solver("a"), start_solver("b", "brief"), start_solver("c"))
+    send("a", "b", "one")
+    expect next("b", "a") == "one"
+    expect run_command(from("c", "receive b")) == CommandResult { exit_code: 4 }
+    expect status().contains("""
+      if a crashes now:
+        a goes back to the beginning: it crashed
+        b goes back to the beginning: it used a's abandoned message 1
+        c goes back to the beginning: it saw b finish
+      if c crashes now:
+      """)
   })
 }
 
