@@ -1,4 +1,4 @@
-// Handing a message to its solver, and noticing a receive that counted one and then ended before it
+// Handing a message to its solver, and noticing a receive that took one and then ended before it
 // had printed all of it.
 //
 // A receive makes a file and locks it before it counts, and removes it once it has printed. So a
@@ -114,11 +114,11 @@ fn Group.hand_over(
   :message
 }
 
-// The messages that running attempts have counted and not printed in full, whether or not they
-// still may. A receive that failed before it counted may have left its file too.
+// The messages that running attempts have taken and not printed in full, whether or not they
+// still may. A receive that failed before it took its message may have left its file too.
 fn Group.find_unprinted(self, ledger: Ledger) -> List<Receipt> {
   receipts = @list_printing().filter_map(name => current_receipt(ledger, name))
-  receipts.filter(receipt => ledger.has_counted(receipt))
+  receipts.filter(receipt => ledger.has_taken(receipt))
 }
 
 fn Group.first_unprinted(self, ledger: Ledger, attempt: Attempt) -> Receipt? {

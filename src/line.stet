@@ -24,16 +24,18 @@ pub fn Mark.is_before(self, checkpoint: Size) -> Bool {
 }
 
 // How many messages a solver had sent to each of the others, and received from each.
+//
+// A message is *received* from its first peek, since the solver may act on what it has read, and a
+// recovery goes by that. It's *taken* only by a receive that isn't a peek, and is owed until then.
 pub data Point {
   mark: Mark,
   sent: List<Size>,
-  // A message counts here from its first peek, since the solver may act on what it has read.
   received: List<Size>,
-  // The senders whose last message in `received` was only peeked at, and is still owed.
+  // The senders whose last message in `received` hasn't been taken.
   peeked: List<Size> = [],
 }
 
-// How many of a peer's messages the solver had used up.
+// How many of a peer's messages the solver had taken.
 pub fn Point.taken_from(self, peer: Size) -> Int {
   if @peeked.has(peer) { @received[peer] - 1 } else { @received[peer] }
 }

@@ -1,12 +1,12 @@
-// Messages that counted as received, and never reached their solver.
+// Messages that were taken, and never reached their solver.
 part of ledger
 
 // An attempt's receive of one message.
 pub data Receipt { attempt: Attempt, sender: Size, number: Size }
 
-// Whether the running attempt has used up this message, which a peek doesn't do. Seeing a sender's
-// end counts as a number too, but that's no message.
-pub fn Ledger.has_counted(self, receipt: Receipt) -> Bool {
+// Whether the running attempt has taken this message, which a peek doesn't do. Seeing a sender's
+// end uses up a number too, but that's no message.
+pub fn Ledger.has_taken(self, receipt: Receipt) -> Bool {
   receiver = receipt.attempt.solver
   receipt.number <= @position(receiver).taken_from(receipt.sender)
     and receipt.number <= @position(receipt.sender).messages_to(receiver)
