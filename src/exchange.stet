@@ -1,4 +1,4 @@
-// What a running solver does with the folder: it sends, receives and saves.
+// What a running solver does with the folder: it sends and saves.
 //
 // A file is put in its place before the ledger names it, and never changes afterward. The slow
 // copying and checking are done outside the recovery lock, so that a large file holds nobody else
@@ -64,14 +64,12 @@ pub fn Group.unless_over<T: Owned, E>(self, attempt: Attempt, work: fn() -> T fa
   }
 }
 
-// Counts a send or a receive. A solver that's told to stop may still save, so it has to know what
-// counted. From here until this command exits, it therefore ignores requests to stop.
-fn Group.count(self, ledger: Ledger) {
+// Comes just before a send or a receive counts. A solver that's told to stop may still save, so it
+// has to know what counted. From here until this command exits, it therefore ignores such signals.
+fn hold_off_signals() {
   if Signals.catch([:int, :term, :hup], true, 0) is :failed(reason) {
     fail error.other("can't hold off signals: {reason}")
   }
-
-  @write(ledger)
 }
 
 pub fn Group.send(self, attempt: Attempt, receiver: Size, source: Path) {
@@ -85,7 +83,8 @@ pub fn Group.send(self, attempt: Attempt, receiver: Size, source: Path) {
     // The first test is only to spare most sends a search.
     is_unread = ledger.has_finished(receiver) and ledger.is_done(receiver)
     if not is_unread { @store(draft, message_file(ledger, message)) }
-    @count(ledger)
+    hold_off_signals()
+    @write(ledger)
     not is_unread
   })
 
@@ -128,70 +127,6 @@ table Refusal    | reason: LogLine {
   beside_receive | "the save began while a receive of this solver's was still printing"
   overtaken      | "a send or a receive of this solver's counted after the save began"
   superseded     | "another save of this solver's counted after this one began"
-}
-
-pub type Arrival = message | end_of_messages | nothing | save_first
-
-// Passes the sender's next message to `print`, a piece at a time. With `or_save`, it may tell the
-// solver to save first, and then counts nothing.
-pub fn Group.receive(
-  self,
-  attempt: Attempt,
-  sender: Size,
-  intent: Intent,
-  or_save: Bool,
-  limit: Duration,
-  print: fn([u8]) fails io.Error,
-) -> Arrival {
-  began = Clock.monotonic()
-  loop {
-    arrival = @receive_now(attempt, sender, intent, or_save, print) else continue
-    left = limit - (Clock.monotonic() - began)
-    if arrival is not :nothing or left <= 0s { return arrival }
-    _ = @wait_until(left, ledger => {
-      not ledger.is_current(attempt)
-        or ledger.next_delivery(sender, attempt.solver) is not none
-        or (or_save and ledger.is_asked(attempt))
-    }) else return :nothing
-  }
-}
-
-// Returns none if the next delivery changed before this could count it.
-fn Group.receive_now(
-  self,
-  attempt: Attempt,
-  sender: Size,
-  intent: Intent,
-  or_save: Bool,
-  print: fn([u8]) fails io.Error,
-) -> Arrival? {
-  claim if succeeds and result is some(:message | :end_of_messages) { Group.write returned _ }
-
-  // An attempt that's asked to save is told at once, and not after a large message has been
-  // checked.
-  seen = @read()
-  is_asked = or_save and seen.is_asked(attempt)
-  if not is_asked and seen.next_delivery(sender, attempt.solver) is some(:message(message)) {
-    return @hand_over(seen, attempt, message, intent, or_save, print)
-  }
-
-  @take_turn((edit ledger, edit _news) => {
-    claim before Group.write(_, counted) {
-      if or_save { counted.heeds_advice(old ledger, attempt) }
-    }
-
-    claim before Group.write(_, counted) { counted.has_same_owed(old ledger) }
-
-    if or_save and ledger.should_save(attempt, sender) { return some(Arrival.save_first) }
-    match ledger.receive(attempt, sender, intent) {
-      some(:message(_)) => none
-      some(:end_of_messages) => {
-        @count(ledger)
-        some(Arrival.end_of_messages)
-      }
-      none => some(Arrival.nothing)
-    }
-  })
 }
 
 // `checkpoint` is the attempt's own copy, which the solver may change or move.

@@ -25,7 +25,7 @@ import ./ledger {
 import ./line { Mark }
 import ./report
 
-part checksums, exchange, handover, requests, sweeping, waiting
+part checksums, exchange, markers, receiving, requests, sweeping, waiting
 
 // Another group may come to be at the same path, and its attempts have the same numbers. So files
 // are reached through the open folder, and a group is known by its recovery lock's inode. No other

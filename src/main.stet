@@ -6,7 +6,7 @@ import settings
 import sockets
 import system { unquoted_line }
 import ./environment
-import ./group { CannotRestart, Group }
+import ./group { CannotRestart, Group, ReceiveRequest }
 import ./ledger { AttemptIsOver, Intent, Name }
 import ./report
 import ./supervisor
@@ -56,12 +56,9 @@ const save_first: u8 = 6
 
 fn receive(sender: Name, options: Receive) -> u8 {
   (group, attempt) = environment.caller()
-  limit = options.wait else forever
-  peer = group.find(sender)
   intent: Intent = if options.peek { :peek } else { :consume }
-  arrival =
-    group.receive(attempt, peer, intent, options.or_save, limit, piece => io.write_stdout(piece))
-  match arrival {
+  request = ReceiveRequest { attempt, sender: group.find(sender), intent, or_save: options.or_save }
+  match group.receive(request, options.wait else forever, piece => io.write_stdout(piece)) {
     :message => 0
     :end_of_messages => sender_has_finished
     :nothing => no_message

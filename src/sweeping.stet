@@ -34,7 +34,7 @@ fn Group.sweep(self, ledger: Ledger) {
     @folder.remove_tree("checksums/{name}", durable: false)
   }
 
-  for name in @list_printing() {
+  for name in @list_markers() {
     if current_receipt(ledger, name) is not none { continue }
     @folder.remove_tree("printing/{name}", durable: false)
   }
