@@ -94,7 +94,7 @@ fn supervise(run: Run) {
   command = exec.any_program(run.program.setting(), run.arguments)
 
   // A signal stops the solver. To the others that's a crash, which they see from its lock.
-  (_, signal) = sockets.until_signal([:int, :term, :hup], supervisor.grace * 2, () => {
+  (_, signal) = sockets.until_signal([:int, :term, :hup], supervisor.shutdown_limit, () => {
     supervisor.run(group, run.solver, command, run.restarts)
   })
 
