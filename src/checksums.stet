@@ -5,12 +5,6 @@
 // file, where it would be copied along with the wrong contents.
 part of group
 
-fn checksum_file(file: Str, checksum: u64) -> Text {
-  (_, name) = file.cut('/')
-  stored = name else panic("a stored file is in a folder")
-  "checksums/{stored}.{codec.hex(checksum.be_bytes())}"
-}
-
 // Passes on the file's pieces, and returns their checksum.
 fn read_and_sum<E>(file: io.File, add: fn([u8]) fails E | io.Error) -> u64 {
   var hash = xxh.Xxh64.new()
@@ -29,18 +23,18 @@ fn checksum_of(file: io.File) -> u64 {
 // A group from before checksums gets them from its next change on.
 fn Group.begin_checksums(self, edit ledger: Ledger) {
   if ledger.keeps_checksums() { return }
-  @folder.make_folders("checksums")
+  @folder.make_folders(Subfolder.checksums.name)
   ledger.begin_checksums()
 }
 
 // Puts a draft in its place, where the ledger may then name it.
-fn Group.store(self, draft: Draft, file: Str) {
+fn Group.store(self, draft: Draft, stored: StoredFile) {
   claim if succeeds {
     io.Folder.rename(durable: true) returned _ and io.Folder.open_to_write(durable: true) returned _
   }
 
-  @folder.rename(draft.file, file)
-  _ = @folder.open_to_write(checksum_file(file, draft.checksum))
+  @folder.rename(draft.file, stored.path())
+  _ = @folder.open_to_write(stored.checksum_file(draft.checksum))
 }
 
 // A stored file that was found sound, or that has no checksum. It can still be read if a recovery
@@ -49,11 +43,11 @@ type Checked { file: io.File, checksum: u64? }
 
 // This reads the whole file, so it's done outside the recovery lock. A recovery may remove the file
 // or its checksum meanwhile, so a failure means something only if the file is still needed.
-fn Group.open_checked(self, name: Str, has_checksum: Bool) -> Checked {
-  file = @folder.open(name)
-  if not has_checksum { return Checked { file, checksum: none } }
+fn Group.open_checked(self, stored: StoredFile) -> Checked {
+  file = @folder.open(stored.path())
+  if not stored.has_checksum { return Checked { file, checksum: none } }
   checksum = checksum_of(file)
-  if not @folder.exists(checksum_file(name, checksum)) { fail damaged(file) }
+  if not @folder.exists(stored.checksum_file(checksum)) { fail damaged(file) }
   Checked { file, checksum }
 }
 

@@ -5,27 +5,6 @@
 // up.
 part of group
 
-fn message_file(ledger: Ledger, message: Message) -> Text {
-  "messages/{message_name(ledger, message)}"
-}
-
-fn message_name(ledger: Ledger, message: Message) -> Text {
-  (sender, receiver) = (ledger.name(message.sender), ledger.name(message.receiver))
-  "{sender}.{receiver}.{message.number}.{message.attempt}"
-}
-
-fn checkpoint_file(ledger: Ledger, solver: Size, number: Size) -> Text {
-  "checkpoints/{numbered_name(ledger, solver, number)}"
-}
-
-fn attempt_folder(ledger: Ledger, attempt: Attempt) -> Text {
-  "attempts/{numbered_name(ledger, attempt.solver, attempt.number)}"
-}
-
-fn numbered_name(ledger: Ledger, solver: Size, number: Size) -> Text {
-  "{ledger.name(solver)}.{number}"
-}
-
 fn Group.path_of(self, file: Str) -> Path {
   @top.inside(file) else panic("a group's own files are inside its folder")
 }
@@ -34,7 +13,7 @@ data Draft { file: Text, checksum: u64 }
 
 // Copies a solver's file into its attempt's folder, from where a rename can put it in its place.
 fn Group.draft(self, ledger: Ledger, attempt: Attempt, source: Path) -> Draft {
-  draft = "{attempt_folder(ledger, attempt)}/draft.{codec.hex(Random.bytes(16))}"
+  draft = layout.draft_file(ledger, attempt, Random.bytes(16))
 
   @unless_over(attempt, () => {
     // This refuses a pipe, which would look complete even if the solver died while filling it.
@@ -82,7 +61,7 @@ pub fn Group.send(self, attempt: Attempt, receiver: Size, source: Path) {
 
     // The first test is only to spare most sends a search.
     is_unread = ledger.has_finished(receiver) and ledger.is_done(receiver)
-    if not is_unread { @store(draft, message_file(ledger, message)) }
+    if not is_unread { @store(draft, layout.message_file(ledger, message)) }
     hold_off_signals()
     @write(ledger)
     not is_unread
@@ -114,7 +93,7 @@ pub fn Group.save(self, attempt: Attempt, source: Path) {
     if was_printing { return some(Refusal.beside_receive) }
     if ledger.position(attempt.solver) != seen.position(attempt.solver) { return some(:overtaken) }
     if number != seen.solvers[attempt.solver].checkpoints_saved + 1 { return some(:superseded) }
-    @store(draft, checkpoint_file(ledger, attempt.solver, number))
+    @store(draft, layout.checkpoint_file(ledger, attempt.solver, number))
     @write_and_sweep(edit ledger, edit news)
     none
   }) else return
@@ -145,13 +124,13 @@ pub fn Group.start(self, solver: Size) -> Launch? {
   attempt = try @take_turn((edit ledger, edit news) => {
     if ledger.position(solver).mark != from { return none }
     started = ledger.start(solver)
-    @folder.make_folders(attempt_folder(ledger, started), durable: false)
+    @folder.make_folders(layout.attempt_folder(ledger, started), durable: false)
     @write_and_sweep(edit ledger, edit news)  // The last attempt's folder is free now.
     some(started)
   })
 
   original = saved else return Launch { attempt, from, checkpoint: none }
-  checkpoint = "{attempt_folder(seen, attempt)}/checkpoint"
+  checkpoint = layout.checkpoint_copy(seen, attempt)
   @unless_over(attempt, () => {
     @folder.save_with(checkpoint, durable: false, add => original.read_with(piece => add(piece)))
   })
@@ -163,10 +142,7 @@ pub fn Group.start(self, solver: Size) -> Launch? {
 fn Group.open_checkpoint(self, ledger: Ledger, solver: Size) -> Checked? {
   match ledger.position(solver).mark {
     :beginning => none
-    :checkpoint(number) => {
-      file = checkpoint_file(ledger, solver, number)
-      @open_checked(file, ledger.checkpoint_has_checksum(solver, number))
-    }
+    :checkpoint(number) => @open_checked(layout.checkpoint_file(ledger, solver, number))
 
     // Only this solver's own supervisor starts or finishes it, and that has seen it waiting.
     :unsaved | :end => fail @foreign_ledger()

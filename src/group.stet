@@ -1,14 +1,5 @@
-// The folder that a group of solvers shares.
-//
-//     ledger.json                              the one file that says which of the others count
-//     recovery.lock                            held by whoever is changing the ledger
-//     alive/SOLVER                             locked for as long as that solver is running
-//     checkpoints/SOLVER.NUMBER
-//     messages/SENDER.RECEIVER.NUMBER.ATTEMPT
-//     checksums/NAME.CHECKSUM                  an empty file for each checkpoint and message
-//     attempts/SOLVER.ATTEMPT/                 files that matter only while that attempt runs
-//     printing/SOLVER.ATTEMPT.SENDER.NUMBER    locked by a receive until it has printed its message
-import codec
+// The folder that a group of solvers shares, and taking turns at its ledger. layout.stet names the
+// files.
 import crc
 import error
 import file_changes
@@ -18,6 +9,7 @@ import json
 import system { unquoted_line }
 import tasks
 import xxh
+import ./layout { StoredFile, Subfolder, alive_lock, ledger_file, recovery_lock }
 import ./ledger {
   Attempt, AttemptIsOver, Delivery, Intent, Ledger, Message, Name, Receipt, Verdict,
   peeking_costs_the_same,
@@ -31,11 +23,6 @@ part checksums, exchange, markers, receiving, requests, sweeping, waiting
 // are reached through the open folder, and a group is known by its recovery lock's inode. No other
 // file can get that number while `anchor` is open.
 pub type Group { pub readonly top: Path, folder: io.Folder, anchor: io.File, names: List<Name> }
-
-const ledger_file = "ledger.json"
-const recovery_lock = "recovery.lock"
-
-fn alive_lock(name: Str) -> Text { "alive/{name}" }
 
 pub fn Group.open(top: Path) -> Group {
   var group = Group.open_folder(top)
@@ -57,19 +44,19 @@ fn Group.open_folder(top: Path) -> Group {
 
 pub fn Group.create(top: Path, names: [Name]) {
   // Files that the ledger doesn't name get removed, so the folder mustn't have anyone else's.
-  file_changes.claim_folder(top, ".together", "a group of solvers")
+  file_changes.claim_folder(top, layout.signpost, "a group of solvers")
   lock = io.open_to_write("{top}/{recovery_lock}")
   lock.lock()
   group = Group.open_folder(top)
   if group.folder.exists(ledger_file) { fail error.other("{top.display()} already has a group") }
 
-  for folder in ["alive", "attempts", "checkpoints", "checksums", "messages"] {
-    group.folder.make_folders(folder)
+  for folder in [Subfolder.alive, :attempts, :checkpoints, :checksums, :messages] {
+    group.folder.make_folders(folder.name)
   }
 
   // An interrupted init leaves these empty, so anything in them is an earlier group's work.
-  for folder in ["attempts", "checkpoints", "messages"] {
-    if not group.folder.list_names(folder).is_empty() {
+  for folder in [Subfolder.attempts, :checkpoints, :messages] {
+    if not group.folder.list_names(folder.name).is_empty() {
       fail error.other("{top.display()} has a group that has lost its ledger: use another folder")
     }
   }

@@ -5,37 +5,18 @@
 // durable, since a power cut ends the attempt anyway.
 part of group
 
-fn marker_file(ledger: Ledger, receipt: Receipt) -> Text {
-  attempt = numbered_name(ledger, receipt.attempt.solver, receipt.attempt.number)
-  "printing/{attempt}.{numbered_name(ledger, receipt.sender, receipt.number)}"
-}
-
-// Returns none unless the marker is that of an attempt that's running.
-fn current_receipt(ledger: Ledger, name: Str) -> Receipt? {
-  [receiver, attempt, sender, number] = name.split('.').list() else return none
-  receipt = Receipt {
-    attempt: Attempt { solver: try ledger.find(receiver), number: try parse_size(attempt) },
-    sender: try ledger.find(sender),
-    number: try parse_size(number),
-  }
-
-  if ledger.is_current(receipt.attempt) { receipt } else { none }
-}
-
-fn parse_size(digits: Str) -> Size? { Size.of(try digits.to_int()) }
-
 // The markers share one folder, so that a look for crashes takes one listing in a group of any
 // size. The first receive makes it.
 fn Group.list_markers(self) -> List<Text> {
-  @folder.list_names("printing") catch io.Error { reason: :missing, .. } { [] }
+  @folder.list_names(Subfolder.printing.name) catch io.Error { reason: :missing, .. } { [] }
 }
 
 // The lock lasts as long as this does.
 type Marker { file: Text, _lock: io.File }
 
 fn Group.make_marker(self, ledger: Ledger, receipt: Receipt) -> Marker {
-  file = marker_file(ledger, receipt)
-  @folder.make_folders("printing", durable: false)
+  file = layout.marker_file(ledger, receipt)
+  @folder.make_folders(Subfolder.printing.name, durable: false)
   lock = @folder.open_to_write(file, durable: false)
   lock.lock()
   Marker { file, _lock: lock }
@@ -46,7 +27,7 @@ fn Group.remove_marker(self, marker: Marker) { @folder.remove(marker.file, durab
 // The messages that running attempts have taken and not printed in full, whether or not they
 // still may. A receive that failed before it took its message may have left its marker too.
 fn Group.find_unprinted(self, ledger: Ledger) -> List<Receipt> {
-  receipts = @list_markers().filter_map(name => current_receipt(ledger, name))
+  receipts = @list_markers().filter_map(name => layout.current_receipt(ledger, name))
   receipts.filter(receipt => ledger.has_taken(receipt))
 }
 
@@ -58,7 +39,7 @@ fn Group.first_unprinted(self, ledger: Ledger, attempt: Attempt) -> Receipt? {
 fn Group.find_losses(self, ledger: Ledger) -> List<Receipt> {
   var losses = List<Receipt>()
   for receipt in @find_unprinted(ledger) {
-    file = marker_file(ledger, receipt)
+    file = layout.marker_file(ledger, receipt)
     marker = @folder.open(file) catch io.Error { reason: :missing, .. } { continue }
     marker.lock(0s, shared: true) catch io.Error { reason: :busy, .. } { continue }
 

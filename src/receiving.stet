@@ -70,10 +70,7 @@ fn Group.check_next(self, request: ReceiveRequest) -> NextMessage? {
   seen = @read()
   if request.is_asked(seen) { return none }
   some(:message(message)) = request.next_delivery(seen) else return none
-  contents = @open_checked(
-    message_file(seen, message),
-    seen.message_has_checksum(message),
-  ) catch e {
+  contents = @open_checked(layout.message_file(seen, message)) catch e {
     return :unsound(message, error.other("{e}"))
   }
 

@@ -45,35 +45,19 @@ pub fn Group.secure(self, limit: Duration) -> Verdict {
     copy ledger
   })
 
-  problems = needed_files(written).filter_map((file, _) => copy try findings.get(file))
+  problems = layout.needed_files(written).filter_map(file => copy try findings.get(file.path()))
   if not problems.is_empty() { fail CannotRestart { problems } }
   verdict
 }
 
-// For each file that has been checked, what's wrong with it.
+// For the path of each file that has been checked, what's wrong with it.
 type Findings = Map<Text, Text?>
 
 fn Group.check_new_files(self, ledger: Ledger, edit findings: Findings) {
-  for file, has_checksum in needed_files(ledger) {
-    if findings.has(file) { continue }
-    findings[file] = none
-    _ = @open_checked(file, has_checksum) catch e { findings[file] = "{e}" }
+  for file in layout.needed_files(ledger) {
+    path = file.path()
+    if findings.has(path) { continue }
+    findings[path] = none
+    _ = @open_checked(file) catch e { findings[path] = "{e}" }
   }
-}
-
-// The checkpoints and messages that the ledger keeps, and whether each has a checksum.
-fn needed_files(ledger: Ledger) -> Map<Text, Bool> {
-  var files = Map<Text, Bool>()
-  for solver in 0..ledger.solvers.size {
-    for number in ledger.checkpoints(solver) {
-      files[checkpoint_file(ledger, solver, number)] =
-        ledger.checkpoint_has_checksum(solver, number)
-    }
-  }
-
-  for message in ledger.needed_messages() {
-    files[message_file(ledger, message)] = ledger.message_has_checksum(message)
-  }
-
-  files
 }

@@ -12,49 +12,50 @@ fn Group.write_and_sweep(self, edit ledger: Ledger, edit news: News) {
 }
 
 fn Group.sweep(self, ledger: Ledger) {
-  var checkpoints = Set<Text>(), attempts = Set<Text>()
-  for solver, record in ledger.solvers {
-    for number in ledger.checkpoints(solver) {
-      checkpoints.add(numbered_name(ledger, solver, number))
-    }
-
-    if ledger.is_running(solver) {
-      attempts.add(numbered_name(ledger, solver, record.attempts.size))
-    }
+  needed = layout.needed_files(ledger)
+  var checkpoints = Set<Str>(), messages = Set<Str>()
+  for file in needed {
+    if file.folder is :checkpoints { checkpoints.add(file.name) } else { messages.add(file.name) }
   }
 
-  messages = Set.of(ledger.needed_messages().map(message => message_name(ledger, message)))
-  for path in @unneeded("checkpoints", checkpoints) + @unneeded("messages", messages) {
-    @folder.remove_tree(path, durable: false)
-  }
-
-  for name in @folder.list_names("checksums") {
-    (file, _) = name.cut_last('.')
-    if checkpoints.has(file) or messages.has(file) { continue }
-    @folder.remove_tree("checksums/{name}", durable: false)
-  }
+  old_checkpoints = @unneeded(:checkpoints, name => checkpoints.has(name))
+  @remove_all(old_checkpoints + @unneeded(:messages, name => messages.has(name)))
+  @remove_all(@unneeded(:checksums, name => {
+    owner = layout.checksum_owner(name)
+    checkpoints.has(owner) or messages.has(owner)
+  }))
 
   for name in @list_markers() {
-    if current_receipt(ledger, name) is not none { continue }
-    @folder.remove_tree("printing/{name}", durable: false)
+    if layout.current_receipt(ledger, name) is not none { continue }
+    @folder.remove_tree(Subfolder.printing.path_to(name), durable: false)
   }
 
-  for path in @unneeded("attempts", attempts) { @remove_unless_in_use(path) }
+  var attempts = Set<Text>()
+  for solver in 0..ledger.solvers.size {
+    if not ledger.is_running(solver) { continue }
+    attempts.add(layout.attempt_name(ledger, ledger.latest_attempt(solver)))
+  }
+
+  for path in @unneeded(:attempts, name => attempts.has(name)) { @remove_unless_in_use(path) }
 }
 
-fn Group.unneeded(self, folder: Str, needed: Set<Text>) -> List<Text> {
+fn Group.unneeded(self, folder: Subfolder, is_needed: fn(Str) -> Bool) -> List<Text> {
   var paths = List<Text>()
-  for name in @folder.list_names(folder) {
-    if not needed.has(name) { paths.push("{folder}/{name}") }
+  for name in @folder.list_names(folder.name) {
+    if not is_needed(name) { paths.push(folder.path_to(name)) }
   }
 
   paths
 }
 
+fn Group.remove_all(self, paths: [Text]) {
+  for path in paths { @folder.remove_tree(path, durable: false) }
+}
+
 // A solver runs on for a moment after it's rolled back, and may still be reading its checkpoint.
 // While this lock is held, sweeps leave the attempt's folder alone.
 pub fn Group.hold_folder(self, attempt: Attempt) -> io.Lock {
-  @folder.subfolder(attempt_folder(@read(), attempt)).lock()
+  @folder.subfolder(layout.attempt_folder(@read(), attempt)).lock()
 }
 
 // Nothing in an abandoned attempt's folder counts, and a later sweep removes what this leaves.

@@ -39,7 +39,7 @@ pub fn Group.wait_until(self, limit: Duration, is_ready: fn(Ledger) -> Bool) -> 
 }
 
 fn is_unwatched(path: [u8], _is_folder: Bool) -> Bool {
-  path != ledger_file and not path.starts_with("alive")
+  path != ledger_file and not path.starts_with(Subfolder.alive.name)
 }
 
 fn wait_for_change(edit watch: file_watch.TreeWatch?) {
