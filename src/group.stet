@@ -17,7 +17,7 @@ import ./ledger {
 import ./line { Mark }
 import ./report
 
-part checksums, exchange, markers, receiving, requests, sweeping, waiting
+part attempts, checksums, markers, receiving, requests, send_and_save, sweeping, waiting
 
 // Another group may come to be at the same path, and its attempts have the same numbers. So files
 // are reached through the open folder, and a group is known by its recovery lock's inode. No other
@@ -71,6 +71,10 @@ fn missing(top: Path) -> error.Error {
 
 fn Group.foreign_ledger(self) -> error.Error {
   error.other("{@folder.name_of(ledger_file)} was changed by something else")
+}
+
+fn Group.path_of(self, file: Str) -> Path {
+  @top.inside(file) else panic("a group's own files are inside its folder")
 }
 
 pub fn Group.id(self) -> Text { id_of(@anchor.stat()) }
@@ -222,32 +226,4 @@ fn Group.roll_back(self, edit ledger: Ledger, edit news: News, crashed: [Size]) 
 // Recovers from the crashes that can be seen, and from those of `crashed`.
 pub fn Group.recover(self, crashed: [Size]) {
   @take_turn((edit ledger, edit news) => @roll_back(edit ledger, edit news, crashed))
-}
-
-// Fails with AttemptIsOver if the attempt had already been rolled back.
-pub fn Group.report_crash(self, attempt: Attempt) {
-  @take_turn((edit ledger, edit news) => {
-    if not ledger.is_current(attempt) { fail AttemptIsOver {} }
-    @roll_back(edit ledger, edit news, [attempt.solver])
-  })
-}
-
-// Fails with AttemptIsOver if the attempt had been rolled back, or has lost a message.
-pub fn Group.finish(self, attempt: Attempt) {
-  has_finished = @take_turn((edit ledger, edit news) => {
-    if not ledger.is_current(attempt) { fail AttemptIsOver {} }
-
-    // The solver has ended, so it will never see the rest of a message that's still being printed.
-    if @first_unprinted(ledger, attempt) is some(lost) {
-      ledger.record_loss(lost)
-      @roll_back(edit ledger, edit news, [attempt.solver])
-      return false
-    }
-
-    ledger.finish(attempt)
-    @write_and_sweep(edit ledger, edit news)
-    true
-  })
-
-  if not has_finished { fail AttemptIsOver {} }
 }

@@ -52,13 +52,8 @@ fn Group.remove_all(self, paths: [Text]) {
   for path in paths { @folder.remove_tree(path, durable: false) }
 }
 
-// A solver runs on for a moment after it's rolled back, and may still be reading its checkpoint.
-// While this lock is held, sweeps leave the attempt's folder alone.
-pub fn Group.hold_folder(self, attempt: Attempt) -> io.Lock {
-  @folder.subfolder(layout.attempt_folder(@read(), attempt)).lock()
-}
-
-// Nothing in an abandoned attempt's folder counts, and a later sweep removes what this leaves.
+// Nothing in an abandoned attempt's folder counts, and a later sweep removes what this leaves. The
+// folder is in use while `hold_folder` has it.
 fn Group.remove_unless_in_use(self, path: Str) {
   _lock: io.Lock? = some(@folder.subfolder(path).lock(0s)) catch e {
     if e.reason is :busy { return }

@@ -1,13 +1,9 @@
-// What a running solver does with the folder: it sends and saves.
+// A send and a save, each of which stores a copy of a solver's file.
 //
 // A file is put in its place before the ledger names it, and never changes afterward. The slow
 // copying and checking are done outside the recovery lock, so that a large file holds nobody else
 // up.
 part of group
-
-fn Group.path_of(self, file: Str) -> Path {
-  @top.inside(file) else panic("a group's own files are inside its folder")
-}
 
 data Draft { file: Text, checksum: u64 }
 
@@ -31,15 +27,6 @@ fn Group.draft(self, ledger: Ledger, attempt: Attempt, source: Path) -> Draft {
 fn Group.discard(self, draft: Draft) {
   @folder.remove(draft.file, durable: false) catch e {
     Log.line("together: some unneeded files are left for now: {e}")
-  }
-}
-
-// Does work in an attempt's folder, which a recovery may take away at any time. If that's why the
-// work fails, this fails with AttemptIsOver.
-pub fn Group.unless_over<T: Owned, E>(self, attempt: Attempt, work: fn() -> T fails E) -> T {
-  work() catch e {
-    if not @read().is_current(attempt) { fail AttemptIsOver {} }
-    fail e
   }
 }
 
@@ -106,45 +93,4 @@ table Refusal    | reason: LogLine {
   beside_receive | "the save began while a receive of this solver's was still printing"
   overtaken      | "a send or a receive of this solver's counted after the save began"
   superseded     | "another save of this solver's counted after this one began"
-}
-
-// `checkpoint` is the attempt's own copy, which the solver may change or move.
-pub data Launch { attempt: Attempt, from: Mark, checkpoint: Path? }
-
-// The checkpoint is checked first, so a damaged one starts no attempt. Returns none if the solver
-// was sent further back meanwhile.
-pub fn Group.start(self, solver: Size) -> Launch? {
-  seen = @read()
-  from = seen.position(solver).mark
-  saved = @open_checkpoint(seen, solver) catch e {
-    if @take_turn((edit ledger, edit _news) => ledger.position(solver).mark) == from { fail e }
-    return none
-  }
-
-  attempt = try @take_turn((edit ledger, edit news) => {
-    if ledger.position(solver).mark != from { return none }
-    started = ledger.start(solver)
-    @folder.make_folders(layout.attempt_folder(ledger, started), durable: false)
-    @write_and_sweep(edit ledger, edit news)  // The last attempt's folder is free now.
-    some(started)
-  })
-
-  original = saved else return Launch { attempt, from, checkpoint: none }
-  checkpoint = layout.checkpoint_copy(seen, attempt)
-  @unless_over(attempt, () => {
-    @folder.save_with(checkpoint, durable: false, add => original.read_with(piece => add(piece)))
-  })
-
-  Launch { attempt, from, checkpoint: @path_of(checkpoint) }
-}
-
-// Returns none for a solver that's waiting at the beginning.
-fn Group.open_checkpoint(self, ledger: Ledger, solver: Size) -> Checked? {
-  match ledger.position(solver).mark {
-    :beginning => none
-    :checkpoint(number) => @open_checked(layout.checkpoint_file(ledger, solver, number))
-
-    // Only this solver's own supervisor starts or finishes it, and that has seen it waiting.
-    :unsaved | :end => fail @foreign_ledger()
-  }
 }
