@@ -25,18 +25,19 @@ part attempts, checksums, markers, receiving, requests, send_and_save, sweeping,
 pub type Group { pub readonly top: Path, folder: io.Folder, anchor: io.File, names: List<Name> }
 
 pub fn Group.open(top: Path) -> Group {
-  var group = Group.open_folder(top)
-  group.names = names_in(group.read_any())
-  group
+  (folder, anchor) = open_folder(top)
+  names = names_in(read_ledger(top, folder, anchor))
+  Group { top, folder, anchor, names }
 }
 
 fn names_in(ledger: Ledger) -> List<Name> { ledger.solvers.map(solver => solver.name) }
 
-fn Group.open_folder(top: Path) -> Group {
+// Returns the group's folder and its anchor.
+fn open_folder(top: Path) -> (io.Folder, io.File) {
   {
     folder = io.Folder.open_to_edit(top)
     anchor = folder.open(recovery_lock)
-    Group { top, folder, anchor, names: [] }
+    (folder, anchor)
   } catch io.Error { reason: :missing, .. } {
     fail missing(top)
   }
@@ -47,16 +48,17 @@ pub fn Group.create(top: Path, names: [Name]) {
   file_changes.claim_folder(top, layout.signpost, "a group of solvers")
   lock = io.open_to_write("{top}/{recovery_lock}")
   lock.lock()
-  group = Group.open_folder(top)
+  (folder, anchor) = open_folder(top)
+  group = Group { top, folder, anchor, names }
   if group.folder.exists(ledger_file) { fail error.other("{top.display()} already has a group") }
 
-  for folder in [Subfolder.alive, :attempts, :checkpoints, :checksums, :messages] {
-    group.folder.make_folders(folder.name)
+  for subfolder in [Subfolder.alive, :attempts, :checkpoints, :checksums, :messages] {
+    group.folder.make_folders(subfolder.name)
   }
 
   // An interrupted init leaves these empty, so anything in them is an earlier group's work.
-  for folder in [Subfolder.attempts, :checkpoints, :messages] {
-    if not group.folder.list_names(folder.name).is_empty() {
+  for subfolder in [Subfolder.attempts, :checkpoints, :messages] {
+    if not group.folder.list_names(subfolder.name).is_empty() {
       fail error.other("{top.display()} has a group that has lost its ledger: use another folder")
     }
   }
@@ -67,6 +69,10 @@ pub fn Group.create(top: Path, names: [Name]) {
 
 fn missing(top: Path) -> error.Error {
   error.other("{top.display()} has no group: make one with `together init`")
+}
+
+fn replaced(top: Path) -> error.Error {
+  error.other("the group in {top.display()} was removed or replaced while in use")
 }
 
 fn Group.foreign_ledger(self) -> error.Error {
@@ -80,31 +86,33 @@ fn Group.path_of(self, file: Str) -> Path {
 pub fn Group.id(self) -> Text { id_of(@anchor.stat()) }
 fn id_of(stat: system.Stat) -> Text { "{stat.device}:{stat.inode}" }
 
-// Fails unless the path leads to the group that has this id.
+// Fails unless this is the group that has the id, and its path still leads to it.
 pub fn Group.check_id(self, id: Str) {
-  there = io.stat("{@top}/{recovery_lock}")
-  if @id() != id or there.map(id_of) != id {
-    fail error.other("the group in {@top.display()} was removed or replaced while in use")
-  }
+  check_path(@top, id)
+  if @id() != id { fail replaced(@top) }
+}
+
+fn check_path(top: Path, id: Str) {
+  if io.stat("{top}/{recovery_lock}").map(id_of) != id { fail replaced(top) }
 }
 
 // A solver goes by its place in the ledger, so one with other solvers would be misread.
 pub fn Group.read(self) -> Ledger {
-  ledger = @read_any()
+  ledger = read_ledger(@top, @folder, @anchor)
   if names_in(ledger) != @names { fail @foreign_ledger() }
   ledger
 }
 
 // The ledger is replaced in one step, so reading it takes no lock.
-fn Group.read_any(self) -> Ledger {
-  saved = @folder.read(ledger_file) catch io.Error { reason: :missing, .. } {
-    @check_id(@id())
-    fail missing(@top)
+fn read_ledger(top: Path, folder: io.Folder, anchor: io.File) -> Ledger {
+  saved = folder.read(ledger_file) catch io.Error { reason: :missing, .. } {
+    check_path(top, id_of(anchor.stat()))
+    fail missing(top)
   }
 
-  @check_id(@id())
+  check_path(top, id_of(anchor.stat()))
   decode(saved) catch e {
-    fail error.other("{@folder.name_of(ledger_file)} is damaged: {e}")
+    fail error.other("{folder.name_of(ledger_file)} is damaged: {e}")
   }
 }
 
