@@ -17,7 +17,7 @@ import ./ledger {
 import ./line { Mark }
 import ./report
 
-part attempts, checksums, markers, receiving, requests, send_and_save, sweeping, waiting
+part attempts, checksums, markers, receiving, secure_command, send_and_save, sweeping, waiting
 
 // Another group may come to be at the same path, and its attempts have the same numbers. So files
 // are reached through the open folder, and a group is known by its recovery lock's inode. No other

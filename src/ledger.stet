@@ -3,7 +3,14 @@
 import json { Json }
 import ./line { Line, Mark, Point, Timeline }
 
-part recovery, clearing, later, lemmas, losses, securing, spoiling, unchecked
+part recovery
+part clearing
+part why_unneeded_stays_unneeded
+part why_clearing_keeps_restarts
+part losses
+part secure_rules
+part spoiling
+part unchecked
 
 // Two names and two numbers have to fit in one file's name, with dots between them.
 pub type Name = Text where is_name(it), "has to be 1 to 100 letters, digits, - or _"

@@ -1,4 +1,5 @@
-// Asking every running attempt to save, and telling when the work from before that is safe.
+// The ledger's rules for `secure`: who is asked to save, and when the work from before that is
+// safe.
 //
 // The ledger keeps who is asked, and where each attempt began. Whoever asked keeps the goals, so
 // any number may wait at once, and one that's killed leaves nothing to clear.

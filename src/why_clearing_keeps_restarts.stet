@@ -1,4 +1,5 @@
-// The longer arguments behind the ledger's claims.
+// The proofs behind clearing.stet: it's enough to look at each solver's crash alone, and the points
+// that are kept lead every set of crashes to the same restart.
 part of ledger
 
 // Which of the first `count` solvers' crashes sends this solver furthest back.

@@ -1,4 +1,5 @@
-// The operator's request to get the group's work saved.
+// What `secure` does with the folder: it asks, waits and checks the files. secure_rules.stet
+// decides who is asked, and when the work is safe.
 part of group
 
 // Files that a recovery could need are missing or damaged. Each problem names its file.
